@@ -1,0 +1,16 @@
+# Notes
+
+## Open questions
+- Should a record refuse fields that its validator doesn't name? SPEC.md doesn't say. They're
+  ignored unless the validator asks for them to be refused.
+- Does a field that holds null count as left out? Here it does for an optional field. For a
+  required one, the null goes to the field's validator like any other value.
+
+## Rules that must always hold
+1. I get a value back only when every check has passed, and I always get one then.
+2. One failure never hides another that doesn't depend on it, and none is reported twice.
+3. Each failure has the path of fields and indexes that leads to it.
+4. Failures come in the order that I wrote the checks, and a list's in the order of its items.
+5. A rule across fields runs whenever the fields it needs have passed, even if others failed, and
+   never otherwise.
+6. If I reorder independent checks, only the order of the failures changes.

@@ -1,0 +1,3 @@
+// Composable checks that turn raw input into your own types.
+
+pub module
