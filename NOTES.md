@@ -14,3 +14,7 @@
 5. A rule across fields runs whenever the fields it needs have passed, even if others failed, and
    never otherwise.
 6. If I reorder independent checks, only the order of the failures changes.
+
+## Other rules
+- A JSON number is an int only if it's written without a fraction or an exponent and fits 64 bits.
+  JSON that repeats a name, or has a number too large for a float, is refused.

@@ -1,3 +1,7 @@
 // Composable checks that turn raw input into your own types.
 
 pub module
+
+part value
+
+import json
