@@ -2,6 +2,6 @@
 
 pub module
 
-part value
+part value, report
 
 import json

@@ -17,6 +17,7 @@ pub fn Value.from_json(source: [u8], options: json.Options = json.Options {}) ->
   value_of_node(json.parse_with(source, options).root())
 }
 
+// allow(may-not-terminate): Each call goes one level into a document whose depth the parser limits.
 fn value_of_node(node: json.Node) -> Value fails json.Error {
   match node.value() {
     :null => :null

@@ -1,0 +1,81 @@
+// The account of what was wrong, and where. E is the user's own error type.
+part of validate
+
+// Every failure of one validation, in order. There's always at least one.
+pub type Invalid<E: Owned> { pub readonly failures: List<Failure<E>> } where failures.size > 0
+
+// The path leads from the value that was validated to the part that's wrong.
+pub data Failure<E: Owned> { path: List<Step>, reason: Reason<E> }
+
+pub type Step = field(Text) | index(Size)
+
+// No stock reason holds the value that was refused, since that may be a password.
+pub type Reason<E: Owned> = custom(E) | expected(Kind)
+
+pub table Kind | description: Str {
+  bool         | "true or false"
+  int          | "a whole number"
+  float        | "a number"
+  text         | "text"
+  list         | "a list"
+  record       | "a record"
+}
+
+// Reports one failure, of the value itself.
+pub fn Invalid.new(take reason: Reason<E>) -> Invalid<E> {
+  claim identical(result.failures, [Failure<E> { path: [], reason }])
+
+  Invalid { failures: [Failure { path: [], reason }] }
+}
+
+// Returns the same failures as seen from the value one step further out.
+pub fn Invalid.under(take self, step: Step) -> Invalid<E> {
+  claim result.failures.size == @failures.size
+  claim every i, failure in @failures {
+    result.failures[i].path == [step] + failure.path
+      and identical(result.failures[i].reason, failure.reason)
+  }
+
+  var failures = take @failures
+  for edit failure in failures { failure.path.insert(0, step) }
+  Invalid { failures }
+}
+
+// Returns the path as in `samples[2].mass`, or "" for the value itself.
+pub fn Failure.path_text(self) -> Text {
+  var text = ""
+  for step in @path {
+    text.add(match step {
+      :index(index) => "[{index}]"
+      :field(name) if not is_plain_name(name) => "[{json.quote(name)}]"
+      :field(name) => if text.is_empty() { name } else { ".{name}" }
+    })
+  }
+
+  text
+}
+
+// Names come from the input, so any that could pass for more of a path, or for a new line of the
+// report, is quoted.
+fn is_plain_name(name: Str) -> Bool {
+  not name.is_empty() and name.bytes.all(byte => byte.is_letter() or byte.is_digit() or byte == '_')
+}
+
+Invalid<E: Owned + Shown> is Shown {
+  fn text(self) -> Text { @failures.map(failure => "{failure}").join("\n") }
+}
+
+Failure<E: Owned + Shown> is Shown {
+  fn text(self) -> Text {
+    if @path.is_empty() { "{@reason}" } else { "{@path_text()}: {@reason}" }
+  }
+}
+
+Reason<E: Owned + Shown> is Shown {
+  fn text(self) -> Text {
+    match self {
+      :custom(problem) => "{problem}"
+      :expected(kind) => "must be {kind.description}"
+    }
+  }
+}
