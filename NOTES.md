@@ -18,3 +18,6 @@
 ## Other rules
 - A JSON number is an int only if it's written without a fraction or an exponent and fits 64 bits.
   JSON that repeats a name, or has a number too large for a float, is refused.
+- A stock failure never holds or prints the value that was refused.
+- `parse_int` and `parse_float` ignore ASCII spaces around the number. No other check trims.
+- Limits that cross, or a limit that's NaN, refuse every value.

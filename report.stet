@@ -10,7 +10,16 @@ pub data Failure<E: Owned> { path: List<Step>, reason: Reason<E> }
 pub type Step = field(Text) | index(Size)
 
 // No stock reason holds the value that was refused, since that may be a password.
-pub type Reason<E: Owned> = custom(E) | expected(Kind)
+pub type Reason<E: Owned> =
+  | custom(E)
+  | expected(Kind)
+  | too_small(min: Int)
+  | too_large(max: Int)
+  | float_too_small(min: F64)
+  | float_too_large(max: F64)
+  | too_short(min: Int)
+  | too_long(max: Int)
+  | not_one_of(choices: List<Text>)
 
 pub table Kind | description: Str {
   bool         | "true or false"
@@ -76,6 +85,13 @@ Reason<E: Owned + Shown> is Shown {
     match self {
       :custom(problem) => "{problem}"
       :expected(kind) => "must be {kind.description}"
+      :too_small(min) => "must be at least {min}"
+      :too_large(max) => "must be at most {max}"
+      :float_too_small(min) => "must be at least {min}"
+      :float_too_large(max) => "must be at most {max}"
+      :too_short(min) => "must have at least {min.with_noun("character", "characters")}"
+      :too_long(max) => "must have at most {max.with_noun("character", "characters")}"
+      :not_one_of(choices) => "must be one of {choices.join(", ")}"
     }
   }
 }

@@ -1,7 +1,34 @@
 // Composable checks that turn raw input into your own types.
+//
+// A validator is an ordinary function from an `Input<E>` to a value, where E is your error type. It
+// refuses its input by failing, either with an E or with the `Invalid<E>` of a check that it
+// called.
 
 pub module
 
-part value, report
+part value, report, scalars
 
 import json
+
+// The value that a validator is given. Its methods are the stock checks, and the calls that compose
+// validators. It carries E so that none of those calls needs a type argument.
+pub type Input<E: Owned> { pub readonly value: read Value }
+
+// Returns what the validator makes of the value, or fails with everything that was wrong.
+pub fn run<T, E: Owned>(value: Value, validator: fn(Input<E>) -> T fails Invalid<E> | E) -> T
+    fails Invalid<E> {
+  spec input = Input<E> { value }
+
+  claim succeeds == (validator(input) succeeds)
+  claim if succeeds and validator(input) returns made { identical(result, made) }
+  claim if validator(input) fails Invalid(inner) { fails outer and identical(outer, inner) }
+
+  reporting<T, E>(() => validator(Input { value }))
+}
+
+// Runs the user's code, and turns a failure of their own type into a report.
+fn reporting<T, E: Owned>(code: fn() -> T fails Invalid<E> | E) -> T fails Invalid<E> {
+  (code() catch Invalid(report) { fail report }) catch problem {
+    fail Invalid<E>.new(:custom(problem))
+  }
+}

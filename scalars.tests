@@ -1,0 +1,69 @@
+fn raw(value: Value) -> Raw { Input { value } }
+
+test "a scalar isn't converted from another kind" {
+  expect complaints(each("null", "1", `"true"`), Input.bool) == ["must be true or false"]
+  expect complaints(each("null", "3.0", `"3"`), Input.int) == ["must be a whole number"]
+  expect complaints(each("null", "true", `"3"`), Input.float) == ["must be a number"]
+  expect complaints(each("null", "3", `["a"]`), Input.text) == ["must be text"]
+  expect raw(:bool(true)).bool() and not raw(:bool(false)).bool()
+}
+
+test "an int's limits are inclusive" {
+  number = each(1, 9)
+  expect raw(:int(number)).int(1, 9) == number
+  expect complaints("0", input => input.int(1, 9)) == ["must be at least 1"]
+  expect complaints("10", input => input.int(1, 9)) == ["must be at most 9"]
+}
+
+test "a float's limits are inclusive, and an int will do" {
+  expect raw(:float(0.5)).float(0.5, 2) == 0.5 and raw(:int(2)).float(0.5, 2) == 2
+  expect complaints("0.25", input => input.float(0.5, 2)) == ["must be at least 0.5"]
+  expect complaints("3", input => input.float(0.5, 2)) == ["must be at most 2"]
+}
+
+test "a limit that isn't given refuses nothing" {
+  whole = each(Int.min_value(), Int.max_value())
+  expect raw(:int(whole)).int() == whole and raw(:text("{whole}")).parse_int() == whole
+  number = each(-F64.max_value(), F64.max_value())
+  expect raw(:float(number)).float() == number and raw(:float(number)).parse_float() == number
+  expect raw(:text("")).text() == ""
+}
+
+test "NaN and infinity are never numbers, and a NaN limit lets nothing through" {
+  nan = 0.0 / 0.0
+  infinity = F64.infinity()
+  expect raw(:float(each(nan, infinity, -infinity))).float(-infinity, infinity) fails _
+  expect raw(:float(1)).float(min: nan) fails _
+  expect raw(:float(1)).float(max: nan) fails _
+}
+
+test "text is measured in characters and not bytes" {
+  expect raw(:text("Zoë")).text(3, 3) == "Zoë"
+  expect complaints(`""`, input => input.text(min: 1)) == ["must have at least 1 character"]
+  expect complaints(`"Zoë"`, input => input.text(max: 2)) == ["must have at most 2 characters"]
+}
+
+test "a whole number can be parsed from text" {
+  expect raw(parse(each("42", `"42"`, `" +42 "`))).parse_int() == 42
+  bad = each(`""`, `"4.0"`, `"4 2"`, `"9223372036854775808"`, "null")
+  expect complaints(bad, Input.parse_int) == ["must be a whole number"]
+  expect complaints(each("0", `"0"`), input => input.parse_int(1, 9)) == ["must be at least 1"]
+  expect complaints(each("10", `"10"`), input => input.parse_int(1, 9)) == ["must be at most 9"]
+}
+
+test "a float can be parsed from text" {
+  expect raw(parse(each("2.5", `"2.5"`, `" 25e-1 "`))).parse_float() == 2.5
+  bad = each(`""`, `"2,5"`, `"nan"`, `"inf"`, `"1e999"`, "null")
+  expect complaints(bad, Input.parse_float) == ["must be a number"]
+  expect complaints(each("0", `"0"`), input => input.parse_float(1, 9)) == ["must be at least 1"]
+  expect complaints(each("10", `"10"`), input => input.parse_float(1, 9)) == ["must be at most 9"]
+}
+
+type Plan = free | team
+
+test "a choice is a word or one of the user's cases" {
+  expect raw(:text("team")).one_of(Plan.all) == :team
+  expect raw(:text("g")).one_of(["mg", "g"]) == "g"
+  expect complaints(`"Team"`, input => input.one_of(Plan.all)) == ["must be one of free, team"]
+  expect complaints("1", input => input.one_of(Plan.all)) == ["must be text"]
+}
