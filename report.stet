@@ -19,6 +19,8 @@ pub type Reason<E: Owned> =
   | float_too_large(max: F64)
   | too_short(min: Int)
   | too_long(max: Int)
+  | too_few(min: Int)
+  | too_many(max: Int)
   | not_one_of(choices: List<Text>)
 
 pub table Kind | description: Str {
@@ -39,11 +41,7 @@ pub fn Invalid.new(take reason: Reason<E>) -> Invalid<E> {
 
 // Returns the same failures as seen from the value one step further out.
 pub fn Invalid.under(take self, step: Step) -> Invalid<E> {
-  claim result.failures.size == @failures.size
-  claim every i, failure in @failures {
-    result.failures[i].path == [step] + failure.path
-      and identical(result.failures[i].reason, failure.reason)
-  }
+  claim identical(account(result.failures), account_under([step], @failures))
 
   var failures = take @failures
   for edit failure in failures { failure.path.insert(0, step) }
@@ -91,7 +89,21 @@ Reason<E: Owned + Shown> is Shown {
       :float_too_large(max) => "must be at most {max}"
       :too_short(min) => "must have at least {min.with_noun("character", "characters")}"
       :too_long(max) => "must have at most {max.with_noun("character", "characters")}"
+      :too_few(min) => "must have at least {min.with_noun("item", "items")}"
+      :too_many(max) => "must have at most {max.with_noun("item", "items")}"
       :not_one_of(choices) => "must be one of {choices.join(", ")}"
     }
   }
+}
+
+// Claims speak of failures as pairs of a path and a reason, since a proof can't lengthen the path
+// in a Failure without showing that it fits in memory.
+type Account<E> = List<(List<Step>, Reason<E>)>
+
+spec fn account<E: Owned>(failures: [Failure<E>]) -> Account<E> {
+  failures.map(failure => (failure.path, failure.reason))
+}
+
+spec fn account_under<E: Owned>(start: [Step], failures: [Failure<E>]) -> Account<E> {
+  failures.map(failure => (start + failure.path, failure.reason))
 }

@@ -6,7 +6,7 @@
 
 pub module
 
-part value, report, scalars
+part value, report, scalars, collections
 
 import json
 
@@ -14,9 +14,10 @@ import json
 // validators. It carries E so that none of those calls needs a type argument.
 pub type Input<E: Owned> { pub readonly value: read Value }
 
+pub type Validator<T, E: Owned> = fn(Input<E>) -> T fails Invalid<E> | E
+
 // Returns what the validator makes of the value, or fails with everything that was wrong.
-pub fn run<T, E: Owned>(value: Value, validator: fn(Input<E>) -> T fails Invalid<E> | E) -> T
-    fails Invalid<E> {
+pub fn run<T, E: Owned>(value: Value, validator: Validator<T, E>) -> T fails Invalid<E> {
   spec input = Input<E> { value }
 
   claim succeeds == (validator(input) succeeds)
@@ -31,4 +32,13 @@ fn reporting<T, E: Owned>(code: fn() -> T fails Invalid<E> | E) -> T fails Inval
   (code() catch Invalid(report) { fail report }) catch problem {
     fail Invalid<E>.new(:custom(problem))
   }
+}
+
+// What a validator has to say about a value that lies one step further in.
+spec fn failures_at<T, E: Owned>(
+  step: Step,
+  value: Value,
+  validator: Validator<T, E>,
+) -> Account<E> {
+  if run<T, E>(value, validator) fails report { account_under([step], report.failures) } else { [] }
 }

@@ -1,0 +1,98 @@
+// Validators for values that hold any number of others: optionals, lists and dictionaries.
+part of validate
+
+// Returns none for null, and gives anything else to the validator.
+pub fn Input.optional<E: Owned, T>(self, validator: Validator<T, E>) -> T? fails Invalid<E> {
+  claim succeeds == (@value is :null or run<T, E>(@value, validator) succeeds)
+  claim if succeeds { (result is none) == (@value is :null) }
+  claim if succeeds and result is some(made) { identical(made, run<T, E>(@value, validator)) }
+  claim if fails report {
+    run<T, E>(@value, validator) fails inner and identical(report, inner)
+  }
+
+  if @value is :null { return none }
+  some(run<T, E>(@value, validator))
+}
+
+// Checks the size of a list, and then every item, even if the size was wrong.
+pub fn Input.list<E: Owned, T>(
+  self,
+  item: Validator<T, E>,
+  min: Int = 0,
+  max: Int = Int.max_value(),
+) -> List<T> fails Invalid<E> {
+  claim succeeds
+    == (@value is :list(values)
+      and min <= values.size <= max
+      and every value in values { run<T, E>(value, item) succeeds })
+  claim if succeeds and @value is :list(values) {
+    result.size == values.size
+      and every i, value in values { identical(result[i], run<T, E>(value, item)) }
+  }
+
+  claim if fails report and @value is :list(values) {
+    identical(
+      account(report.failures),
+      account(size_failures<E>(values.size, min, max)) + item_failures<T, E>(values, item),
+    )
+  }
+
+  :list(values) = @value else fail Invalid<E>.new(:expected(:list))
+  var items = List<T>(), failures = size_failures<E>(values.size, min, max)
+  for index, value in values {
+    invariant identical(
+      account(failures),
+      account(size_failures<E>(values.size, min, max)) + item_failures<T, E>(values[..index], item),
+    )
+    invariant if failures.is_empty() {
+      items.size == index
+        and every i in 0..index { identical(items[i], run<T, E>(values[i], item)) }
+    }
+
+    items.push(run<T, E>(value, item) catch report {
+      failures.append(report.under(:index(index)).failures)
+      continue
+    })
+  }
+
+  if not failures.is_empty() { fail Invalid { failures } }
+  items
+}
+
+// Checks a record whose names are data, such as readings by instrument, as `list` checks a list.
+pub fn Input.dictionary<E: Owned, T>(
+  self,
+  item: Validator<T, E>,
+  min: Int = 0,
+  max: Int = Int.max_value(),
+) -> Map<Text, T> fails Invalid<E> {
+  claim succeeds
+    == (@value is :record(values)
+      and min <= values.size <= max
+      and every _, value in values { run<T, E>(value, item) succeeds })
+
+  :record(values) = @value else fail Invalid<E>.new(:expected(:record))
+  var items = Map<Text, T>(), failures = size_failures<E>(values.size, min, max)
+  for name, value in values {
+    items[name] = run<T, E>(value, item) catch report {
+      failures.append(report.under(:field(name)).failures)
+      continue
+    }
+  }
+
+  if not failures.is_empty() { fail Invalid { failures } }
+  items
+}
+
+fn size_failures<E: Owned>(size: Int, min: Int, max: Int) -> List<Failure<E>> {
+  if size < min { return [Failure { path: [], reason: :too_few(min) }] }
+  if size > max { return [Failure { path: [], reason: :too_many(max) }] }
+  []
+}
+
+// The failures of each item in turn, each under its index.
+spec fn item_failures<T, E: Owned>(values: [Value], item: Validator<T, E>) -> Account<E> {
+  if values.is_empty() { return [] }
+  last = values.size - 1
+  item_failures<T, E>(values[..last], item) + failures_at<T, E>(:index(last), values[last], item)
+}
