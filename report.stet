@@ -12,6 +12,8 @@ pub type Step = field(Text) | index(Size)
 // No stock reason holds the value that was refused, since that may be a password.
 pub type Reason<E: Owned> =
   | custom(E)
+  | missing
+  | unknown_field
   | expected(Kind)
   | too_small(min: Int)
   | too_large(max: Int)
@@ -82,6 +84,8 @@ Reason<E: Owned + Shown> is Shown {
   fn text(self) -> Text {
     match self {
       :custom(problem) => "{problem}"
+      :missing => "is required"
+      :unknown_field => "isn't a known field"
       :expected(kind) => "must be {kind.description}"
       :too_small(min) => "must be at least {min}"
       :too_large(max) => "must be at most {max}"

@@ -6,7 +6,7 @@
 
 pub module
 
-part value, report, scalars, collections
+part value, report, scalars, collections, form
 
 import json
 
