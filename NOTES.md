@@ -21,3 +21,4 @@
 - A stock failure never holds or prints the value that was refused.
 - `parse_int` and `parse_float` ignore ASCII spaces around the number. No other check trims.
 - Limits that cross, or a limit that's NaN, refuse every value.
+- An optional field that's left out has passed, so a rule that needs it runs, and is given none.

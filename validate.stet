@@ -6,7 +6,7 @@
 
 pub module
 
-part value, report, scalars, collections, form
+part value, report, scalars, collections, form, rules
 
 import json
 

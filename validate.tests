@@ -1,5 +1,5 @@
 // The error type and the helpers that the tests of every part share.
-type Problem = odd | no_at_sign
+type Problem = odd | no_at_sign | backward | too_wide | wrong_sum
 type Raw = Input<Problem>
 
 fn parse(source: Str) -> Value { Value.from_json(source) }

@@ -1,0 +1,62 @@
+// Rules across the fields of a form.
+part of validate
+
+// Runs `test` on two fields if both have passed, whatever became of the others, and skips it
+// otherwise. It refuses them by failing, as a validator does. That's reported at the field `at`, or
+// else at the record, and doesn't stop those fields from counting as passed for other rules.
+//
+// What `test` returns is a field like any other, so it may be a constructor such as `Period.new`,
+// and a later rule may need it.
+pub fn Form.rule<E: Owned, A, B, T>(
+  edit self,
+  first: Field<A>,
+  second: Field<B>,
+  test: fn(A, B) -> T fails Invalid<E> | E,
+  at: Str? = none,
+) -> ignorable Field<T> {
+  claim apply_rule.calls.size == if first.has_passed() and second.has_passed() { 1 } else { 0 }
+  claim if first.value is some(a) and second.value is some(b) {
+    if apply_rule<E, A, B, T>(a, b, test) fails report {
+      not result.has_passed()
+        and identical(
+          account(@failures),
+          account(old @failures) + account_under(path_to(at), report.failures),
+        )
+    } else {
+      identical(result.value, some(apply_rule<E, A, B, T>(a, b, test)))
+        and identical(self, old self)
+    }
+  } else {
+    not result.has_passed() and identical(self, old self)
+  }
+
+  // A field that didn't pass has been reported already, so a skipped rule adds nothing.
+  (some(a), some(b)) = (first.value, second.value) else return Field { value: none }
+  made = apply_rule<E, A, B, T>(a, b, test) catch report {
+    return @reject<T>(if at is some(name) { report.under(:field(name)) } else { report })
+  }
+
+  Field { value: some(made) }
+}
+
+// This has a name so that a claim can count its calls.
+fn apply_rule<E: Owned, A, B, T>(a: A, b: B, test: fn(A, B) -> T fails Invalid<E> | E) -> T
+    fails Invalid<E> {
+  reporting<T, E>(() => test(a, b))
+}
+
+spec fn path_to(field: Str?) -> List<Step> {
+  if field is some(name) { [:field(name)] } else { [] }
+}
+
+// Joins two fields into one, for a rule that needs more than two:
+// `form.rule(net.zip(tax), gross, ((a, b), total) => …)`.
+pub fn Field.zip<T: Copy, U: Copy>(self, other: Field<U>) -> Field<(T, U)> {
+  claim result.has_passed() == (@has_passed() and other.has_passed())
+  claim if result.value is some((a, b)) {
+    identical(some(a), @value) and identical(some(b), other.value)
+  }
+
+  (some(a), some(b)) = (@value, other.value) else return Field { value: none }
+  Field { value: some((a, b)) }
+}
