@@ -24,6 +24,8 @@ pub type Reason<E: Owned> =
   | too_few(min: Int)
   | too_many(max: Int)
   | not_one_of(choices: List<Text>)
+  // What each alternative found wrong. Those paths go on from where this failure's path ends.
+  | no_match(alternatives: List<Invalid<E>>)
 
 pub table Kind | description: Str {
   bool         | "true or false"
@@ -70,8 +72,11 @@ fn is_plain_name(name: Str) -> Bool {
   not name.is_empty() and name.bytes.all(byte => byte.is_letter() or byte.is_digit() or byte == '_')
 }
 
+// Returns a line of text for each failure.
+pub fn Invalid.lines<E: Owned + Shown>(self) -> List<Text> { @failures.map(failure => "{failure}") }
+
 Invalid<E: Owned + Shown> is Shown {
-  fn text(self) -> Text { @failures.map(failure => "{failure}").join("\n") }
+  fn text(self) -> Text { @lines().join("\n") }
 }
 
 Failure<E: Owned + Shown> is Shown {
@@ -96,6 +101,10 @@ Reason<E: Owned + Shown> is Shown {
       :too_few(min) => "must have at least {min.with_noun("item", "items")}"
       :too_many(max) => "must have at most {max.with_noun("item", "items")}"
       :not_one_of(choices) => "must be one of {choices.join(", ")}"
+      :no_match(alternatives) => {
+        accounts = alternatives.map(report => "({report.lines().join("; ")})")
+        "matches no alternative: {accounts.join(" or ")}"
+      }
     }
   }
 }

@@ -6,7 +6,7 @@
 
 pub module
 
-part value, report, scalars, collections, form, rules
+part value, report, scalars, collections, form, rules, alternatives
 
 import json
 

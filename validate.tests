@@ -9,9 +9,7 @@ fn complaints<T>(
   source: Str,
   validator: fn(Raw) -> T fails Invalid<Problem> | Problem,
 ) -> List<Text> {
-  _ = run<T, Problem>(parse(source), validator) catch Invalid(report) {
-    return report.failures.map(failure => "{failure}")
-  }
+  _ = run<T, Problem>(parse(source), validator) catch Invalid(report) { return report.lines() }
 
   []
 }

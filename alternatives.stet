@@ -1,0 +1,49 @@
+// Validators for a value that may take one of several forms.
+part of validate
+
+// Returns the value from the first validator that passes. If neither does, that's one failure,
+// which holds what each found wrong. For more than two, nest the calls.
+//
+// Both may go through the whole value, so in a recursive validator the time can double with each
+// level. Use `tag` there if a field says which form it is.
+pub fn Input.either<E: Owned, T>(self, first: Validator<T, E>, second: Validator<T, E>) -> T
+    fails Invalid<E> {
+  claim succeeds == (run<T, E>(@value, first) succeeds or run<T, E>(@value, second) succeeds)
+  claim if succeeds {
+    if run<T, E>(@value, first) succeeds {
+      identical(result, run<T, E>(@value, first))
+    } else {
+      identical(result, run<T, E>(@value, second))
+    }
+  }
+
+  run<T, E>(@value, first) catch first_report {
+    run<T, E>(@value, second) catch second_report {
+      var alternatives = first_report.into_alternatives()
+      alternatives.append(second_report.into_alternatives())
+      fail Invalid<E>.new(:no_match(alternatives))
+    }
+  }
+}
+
+// Flattens the report of a nested `either`, so that three alternatives are listed as three.
+fn Invalid.into_alternatives(take self) -> List<Invalid<E>> {
+  if edit @failures is [Failure { path: [], reason: :no_match(alternatives) }] {
+    return replace(edit alternatives, [])
+  }
+
+  [self]
+}
+
+// Checks the one field that says which form a record takes, for the caller to `match` on. It fails
+// at once if that field is bad, since nothing then says how to check the others.
+pub fn Input.tag<E: Owned, T>(self, name: Str, validator: Validator<T, E>) -> T fails Invalid<E> {
+  claim succeeds
+    == (@value is :record(fields)
+      and fields.get(name) is some(value)
+      and run<T, E>(value, validator) succeeds)
+
+  var form = @record()
+  tag = form.field<T>(name, validator)
+  form.finish().get(tag)
+}
