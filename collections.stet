@@ -94,5 +94,5 @@ fn size_failures<E: Owned>(size: Int, min: Int, max: Int) -> List<Failure<E>> {
 spec fn item_failures<T, E: Owned>(values: [Value], item: Validator<T, E>) -> Account<E> {
   if values.is_empty() { return [] }
   last = values.size - 1
-  item_failures<T, E>(values[..last], item) + failures_at<T, E>(:index(last), values[last], item)
+  item_failures<T, E>(values[..last], item) + failures_at<T, E>([:index(last)], values[last], item)
 }

@@ -113,5 +113,5 @@ spec fn field_failures<T, E: Owned>(
   validator: Validator<T, E>,
 ) -> Account<E> {
   value = fields.get(name) else return [([:field(name)], :missing)]
-  failures_at<T, E>(:field(name), value, validator)
+  failures_at<T, E>([:field(name)], value, validator)
 }

@@ -6,7 +6,7 @@
 
 pub module
 
-part value, report, scalars, collections, form, rules, alternatives
+part value, report, scalars, collections, form, rules, alternatives, together
 
 import json
 
@@ -34,11 +34,11 @@ fn reporting<T, E: Owned>(code: fn() -> T fails Invalid<E> | E) -> T fails Inval
   }
 }
 
-// What a validator has to say about a value that lies one step further in.
+// What a validator has to say about a value that lies at the end of a path.
 spec fn failures_at<T, E: Owned>(
-  step: Step,
+  path: [Step],
   value: Value,
   validator: Validator<T, E>,
 ) -> Account<E> {
-  if run<T, E>(value, validator) fails report { account_under([step], report.failures) } else { [] }
+  if run<T, E>(value, validator) fails report { account_under(path, report.failures) } else { [] }
 }

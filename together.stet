@@ -1,0 +1,53 @@
+// Independent checks of one value. Written one after another, the first to fail would hide the
+// rest.
+part of validate
+
+// Runs two validators on the value, and reports the failures of both.
+pub fn Input.both<E: Owned, A, B>(self, first: Validator<A, E>, second: Validator<B, E>) -> (A, B)
+    fails Invalid<E> {
+  claim succeeds == (run<A, E>(@value, first) succeeds and run<B, E>(@value, second) succeeds)
+  claim if succeeds {
+    identical(result, (run<A, E>(@value, first), run<B, E>(@value, second)))
+  }
+
+  claim if fails report {
+    identical(
+      account(report.failures),
+      failures_at<A, E>([], @value, first) + failures_at<B, E>([], @value, second),
+    )
+  }
+
+  var failures = List<Failure<E>>()
+  a = some(run<A, E>(@value, first)) catch report {
+    failures.append(report.failures)
+    none
+  }
+
+  b = some(run<B, E>(@value, second)) catch report {
+    failures.append(report.failures)
+    none
+  }
+
+  match (take a, take b) {
+    (some(x), some(y)) => (x, y)
+    else => fail Invalid { failures }
+  }
+}
+
+// Reports the problem beside each condition that's false, as in
+// `input.ensure_all([(has_digit, :no_digit), (has_letter, :no_letter)])`.
+pub fn Input.ensure_all(self, take conditions: List<(Bool, E)>) fails Invalid<E> {
+  claim succeeds == conditions.all(condition => condition.0)
+  claim if fails report {
+    report.failures.size == conditions.count(condition => not condition.0)
+  }
+
+  var failures = List<Failure<E>>()
+  for (holds, problem) in take conditions {
+    if not holds {
+      failures.push(Failure { path: [], reason: :custom(problem) })
+    }
+  }
+
+  if not failures.is_empty() { fail Invalid { failures } }
+}
