@@ -1,0 +1,77 @@
+// Laws about a whole form, from its start to its finish. This file is only here for its proofs, and
+// the package's users can't import it.
+import ./validate { Input, Invalid, Validator }
+
+pub data Problem { code: Int }
+
+type Check = Validator<Int, Problem>
+type Rule = fn(Int, Int) fails Invalid<Problem> | Problem
+
+// A form of three fields, with a rule on two of them.
+fn in_order(input: Input<Problem>, a: Check, b: Check, c: Check, rule: Rule) -> (Int, Int, Int)
+    fails Invalid<Problem> {
+  var form = input.record()
+  first = form.field("a", a)
+  second = form.field("b", b)
+  form.rule(first, second, rule)
+  third = form.field("c", c)
+  passed = form.finish()
+  (passed.get(first), passed.get(second), passed.get(third))
+}
+
+fn reordered(input: Input<Problem>, a: Check, b: Check, c: Check, rule: Rule) -> (Int, Int, Int)
+    fails Invalid<Problem> {
+  var form = input.record()
+  third = form.field("c", c)
+  second = form.field("b", b)
+  first = form.field("a", a)
+  form.rule(first, second, rule)
+  passed = form.finish()
+  (passed.get(first), passed.get(second), passed.get(third))
+}
+
+pub proof fn order_changes_nothing_else(
+  input: Input<Problem>,
+  a: Check,
+  b: Check,
+  c: Check,
+  rule: Rule,
+) {
+  // Neither passes where the other fails. Put this way, it allows for running out of memory.
+  claim if in_order(input, a, b, c, rule) returns _ and reordered(input, a, b, c, rule) fails _ {
+    false
+  }
+
+  claim if reordered(input, a, b, c, rule) returns _ and in_order(input, a, b, c, rule) fails _ {
+    false
+  }
+
+  claim if in_order(input, a, b, c, rule) returns one
+      and reordered(input, a, b, c, rule) returns other {
+    one == other
+  }
+
+  claim if in_order(input, a, b, c, rule) fails one
+      and reordered(input, a, b, c, rule) fails other {
+    is_permutation(one.failures, other.failures)
+  }
+}
+
+pub proof fn nothing_unchecked_gets_out(
+  input: Input<Problem>,
+  a: Check,
+  b: Check,
+  c: Check,
+  rule: Rule,
+) {
+  claim if in_order(input, a, b, c, rule) returns (x, y, z) {
+    input.value is :record(fields)
+      and fields.has("a")
+      and fields.has("b")
+      and fields.has("c")
+      and validate.run<Int, Problem>(fields["a"], a) == x
+      and validate.run<Int, Problem>(fields["b"], b) == y
+      and validate.run<Int, Problem>(fields["c"], c) == z
+      and rule(x, y) succeeds
+  }
+}
