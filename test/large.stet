@@ -1,0 +1,56 @@
+// Runs large input through a built program: many rows, a very wide record and a deep tree.
+import json
+import validate { Value }
+
+type Problem = backward
+type Input = validate.Input<Problem>
+
+const row_count = 500_000
+const field_count = 200_000
+const depth = 2_000
+
+fn span(input: Input) -> Int {
+  var form = input.record(unknown_fields: :refuse)
+  start = form.field("start", Input.int)
+  end = form.field("end", Input.int)
+  length =
+    form.rule(start, end, at: "end", (a, b) => if b < a { fail Problem.backward } else { b - a })
+  form.finish().get(length)
+}
+
+fn spans(input: Input) -> List<Int> { input.list(span) }
+
+// allow(may-not-terminate): Each call goes one level into a finite tree.
+fn nesting(input: Input) -> Int { 1 + input.list(nesting).sum() }
+
+fn record(start: Int, end: Int) -> Value {
+  :record(Map.of_pairs([("start", :int(start)), ("end", :int(end))]))
+}
+
+fn failures<T>(
+  value: Value,
+  validator: validate.Validator<T, Problem>,
+) -> List<validate.Failure<Problem>> {
+  _ = validate.run<T, Problem>(value, validator) catch report { return report.failures }
+  []
+}
+
+fn confirm(holds: Bool, what: Str) {
+  if not holds { panic("wrong answer for {what}") }
+}
+
+fn main() {
+  good = Value.list(List.filled_by(row_count, row => record(row, row + 1)))
+  confirm(validate.run(good, spans).sum() == row_count, "good rows")
+
+  bad = failures(:list(List.filled_by(row_count, row => record(row, -1))), spans)
+  confirm(bad.size == row_count, "bad rows")
+  confirm(bad[row_count - 1].path_text() == "[{row_count - 1}].end", "the last row's path")
+
+  wide = Value.record(Map.of_pairs(List.filled_by(field_count, n => ("f{n}", Value.null))))
+  confirm(failures(wide, span).size == field_count + 2, "a wide record")
+
+  deep =
+    Value.from_json("[".repeat(depth) + "1" + "]".repeat(depth), json.Options { max_depth: depth })
+  confirm(failures(deep, nesting).map(failure => failure.path.size) == [depth], "a deep tree")
+}
