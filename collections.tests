@@ -30,3 +30,13 @@ test "a dictionary keeps its names, in the input's order" {
   expect complaints(`{"b": 1, "c": 2, "a": 3}`, input => input.dictionary(even, max: 2))
     == ["must have at most 2 items", "b: odd", "a: odd"]
 }
+
+fn nesting(input: Raw) -> Int { 1 + input.list(nesting).sum() }
+
+test "a failure deep in a tree has its whole path" {
+  depth = 2_000
+  source = "[".repeat(depth) + "1" + "]".repeat(depth)
+  deep = Value.from_json(source, json.Options { max_depth: depth })
+  expect run(deep, nesting) fails Invalid { failures: [failure] }
+    and failure.path == List.filled(depth, Step.index(0))
+}

@@ -1,5 +1,4 @@
-// Runs large input through a built program: many rows, a very wide record and a deep tree.
-import json
+// Runs large input through a built program: many rows, and a very wide record.
 import validate { Value }
 
 type Problem = backward
@@ -7,7 +6,6 @@ type Input = validate.Input<Problem>
 
 const row_count = 500_000
 const field_count = 200_000
-const depth = 2_000
 
 fn span(input: Input) -> Int {
   var form = input.record(unknown_fields: :refuse)
@@ -19,9 +17,6 @@ fn span(input: Input) -> Int {
 }
 
 fn spans(input: Input) -> List<Int> { input.list(span) }
-
-// allow(may-not-terminate): Each call goes one level into a finite tree.
-fn nesting(input: Input) -> Int { 1 + input.list(nesting).sum() }
 
 fn record(start: Int, end: Int) -> Value {
   :record(Map.of_pairs([("start", :int(start)), ("end", :int(end))]))
@@ -49,8 +44,4 @@ fn main() {
 
   wide = Value.record(Map.of_pairs(List.filled_by(field_count, n => ("f{n}", Value.null))))
   confirm(failures(wide, span).size == field_count + 2, "a wide record")
-
-  deep =
-    Value.from_json("[".repeat(depth) + "1" + "]".repeat(depth), json.Options { max_depth: depth })
-  confirm(failures(deep, nesting).map(failure => failure.path.size) == [depth], "a deep tree")
 }
