@@ -22,3 +22,5 @@
 - `parse_int` and `parse_float` ignore ASCII spaces around the number. No other check trims.
 - Limits that cross, or a limit that's NaN, refuse every value.
 - An optional field that's left out has passed, so a rule that needs it runs, and is given none.
+- Two checks that find the same fault each report it, as when `both` is given two validators of text
+  and the value is a number.
