@@ -18,6 +18,21 @@ fn span(input: Input) -> Int {
 
 fn spans(input: Input) -> List<Int> { input.list(span) }
 
+// Each row's rule needs the batch's unit.
+fn batch(input: Input) -> List<F64> {
+  var form = input.record()
+  unit = form.field("unit", field => field.one_of(["mg", "g"]))
+  rows = form.field("rows", field => field.list(item => {
+    var row = item.record()
+    mass = row.field("mass", cell => cell.float(min: 0))
+    grams =
+      row.rule(unit, mass, (name, amount) => if name == "mg" { amount / 1000 } else { amount })
+    row.finish().get(grams)
+  }))
+
+  form.finish().get(rows)
+}
+
 fn record(start: Int, end: Int) -> Value {
   :record(Map.of_pairs([("start", :int(start)), ("end", :int(end))]))
 }
@@ -41,6 +56,10 @@ fn main() {
   bad = failures(:list(List.filled_by(row_count, row => record(row, -1))), spans)
   confirm(bad.size == row_count, "bad rows")
   confirm(bad[row_count - 1].path_text() == "[{row_count - 1}].end", "the last row's path")
+
+  rows = Value.list(List.filled(row_count, Value.record(Map.of_pairs([("mass", Value.int(5))]))))
+  mistyped = failures(:record(Map.of_pairs([("unit", :text("kg")), ("rows", rows)])), batch)
+  confirm(mistyped.size == 1 and "{mistyped[0]}" == "unit: must be one of mg, g", "a bad unit")
 
   wide = Value.record(Map.of_pairs(List.filled_by(field_count, n => ("f{n}", Value.null))))
   confirm(failures(wide, span).size == field_count + 2, "a wide record")
