@@ -1,6 +1,6 @@
 // Laws about a whole form, from its start to its finish. This file is only here for its proofs, and
 // the package's users can't import it.
-import ./validate { Input, Invalid, Validator }
+import ./validate { Field, Input, Invalid, Validator }
 
 pub data Problem { code: Int }
 
@@ -74,4 +74,29 @@ pub proof fn nothing_unchecked_gets_out(
       and validate.run<Int, Problem>(fields["c"], c) == z
       and rule(x, y) succeeds
   }
+}
+
+// A record with a rule that needs a field from further out, which may or may not have passed.
+fn with_outer_field(input: Input<Problem>, outer: Field<Int>, a: Check, rule: Rule) -> Int
+    fails Invalid<Problem> {
+  var form = input.record()
+  own = form.field("a", a)
+  form.rule(outer, own, rule)
+  form.finish().get(own)
+}
+
+pub proof fn a_skipped_rule_lets_no_value_out(
+  input: Input<Problem>,
+  outer: Field<Int>,
+  a: Check,
+  rule: Rule,
+) {
+  claim if with_outer_field(input, outer, a, rule) returns _ { outer.has_passed() }
+}
+
+// A form that has passed can be asked for any field, even another form's that didn't.
+pub fn get_any_field(input: Input<Problem>, field: Field<Int>) -> Int fails Invalid<Problem> {
+  claim never panics
+
+  input.record().finish().get(field)
 }
