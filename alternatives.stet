@@ -4,11 +4,20 @@ part of validate
 // Returns the value from the first validator that passes. If neither does, that's one failure,
 // which holds what each found wrong. For more than two, nest the calls.
 //
+// An alternative that lacks only a skipped check might have been the one to pass. So then the value
+// is skipped too, and no later alternative is tried.
+//
 // Both may go through the whole value, so in a recursive validator the time can double with each
 // level. Use `tag` there if a field says which form it is.
 pub fn Input.either<E: Owned, T>(self, first: Validator<T, E>, second: Validator<T, E>) -> T
     fails Invalid<E> {
-  claim succeeds == (run<T, E>(@value, first) succeeds or run<T, E>(@value, second) succeeds)
+  spec is_first_skipped = run<T, E>(@value, first) fails one and one.is_skip()
+  spec is_second_skipped = run<T, E>(@value, second) fails other and other.is_skip()
+
+  claim succeeds
+    == (run<T, E>(@value, first) succeeds
+      or (not is_first_skipped and run<T, E>(@value, second) succeeds))
+  claim if fails report { report.is_skip() == (is_first_skipped or is_second_skipped) }
   claim if succeeds {
     if run<T, E>(@value, first) succeeds {
       identical(result, run<T, E>(@value, first))
@@ -18,7 +27,9 @@ pub fn Input.either<E: Owned, T>(self, first: Validator<T, E>, second: Validator
   }
 
   run<T, E>(@value, first) catch first_report {
+    if first_report.is_skip() { fail first_report }
     run<T, E>(@value, second) catch second_report {
+      if second_report.is_skip() { fail second_report }
       var alternatives = first_report.into_alternatives()
       alternatives.append(second_report.into_alternatives())
       fail Invalid<E>.new(:no_match(alternatives))

@@ -32,8 +32,10 @@ pub fn Input.list<E: Owned, T>(
 
   claim if fails report and @value is :list(values) {
     identical(
-      account(report.failures),
-      account(size_failures<E>(values.size, min, max)) + item_failures<T, E>(values, item),
+      without_skips(account(report.failures)),
+      without_skips(
+        account(size_failures<E>(values.size, min, max)) + item_failures<T, E>(values, item)
+      ),
     )
   }
 
@@ -44,6 +46,8 @@ pub fn Input.list<E: Owned, T>(
       account(failures),
       account(size_failures<E>(values.size, min, max)) + item_failures<T, E>(values[..index], item),
     )
+    invariant failures.is_empty()
+      == (min <= values.size <= max and every i in 0..index { run<T, E>(values[i], item) succeeds })
     invariant if failures.is_empty() {
       items.size == index
         and every i in 0..index { identical(items[i], run<T, E>(values[i], item)) }
@@ -55,7 +59,7 @@ pub fn Input.list<E: Owned, T>(
     })
   }
 
-  if not failures.is_empty() { fail Invalid { failures } }
+  if not failures.is_empty() { fail Invalid<E>.of(failures) }
   items
 }
 
@@ -80,7 +84,7 @@ pub fn Input.dictionary<E: Owned, T>(
     }
   }
 
-  if not failures.is_empty() { fail Invalid { failures } }
+  if not failures.is_empty() { fail Invalid<E>.of(failures) }
   items
 }
 

@@ -14,16 +14,21 @@ pub unique type Form<E: Owned> {
   unknown_fields: UnknownFields,
   // The names that were asked for. They're only kept if the others are to be refused.
   known: Set<Text>,
+  // These include every skipped check, until `finish` leaves out those that needn't be reported.
   failures: List<Failure<E>>,
 } must finish
 
 pub type UnknownFields = ignore | refuse
 
 // What came of checking a field. Its value can't be had until the whole form has passed.
-pub type Field<T> { value: T? }
+pub type Field<T> {
+  value: T?,
+  // If there's no value, how many skipped checks lie between this field and a real failure.
+  distance: Int = 0,
+}
 
 // Evidence that every check of a form passed.
-pub check Passed {}
+pub check Passed<E: Owned> {}
 
 // Starts checking a record. Anything else fails at once, since it has no fields to report on.
 pub fn Input.record(self, unknown_fields: UnknownFields = :ignore) -> Form<E> fails Invalid<E> {
@@ -67,21 +72,22 @@ pub fn Form.optional<E: Owned, T>(edit self, name: Str, validator: Validator<T, 
 }
 
 fn Form.reject<E: Owned, T>(edit self, take report: Invalid<E>) -> Field<T> {
+  distance = if report.failures[0].reason is :skipped(nearer) { nearer + 1 } else { 0 }
   @failures.append(report.failures)
-  Field { value: none }
+  Field { value: none, distance }
 }
 
-// Fails with all of the form's failures, if it has any. Unknown fields come last, since only now is
-// it certain that no check will ask for them.
-pub fn Form.finish(take self) -> Passed fails Invalid<E> {
+// Fails with all of the form's failures, if it has any, or else if a check was skipped. Unknown
+// fields come last, since only now is it certain that no check will ask for them.
+pub fn Form.finish(take self) -> Passed<E> fails Invalid<E> {
   claim succeeds
     == (@failures.is_empty()
       and (@unknown_fields == :ignore or every name, _ in @fields { @known.has(name) }))
   claim if fails report {
-    identical(report.failures.first_items(@failures.size), @failures)
+    identical(report.failures.first_items(real_failures(@failures).size), real_failures(@failures))
   }
 
-  claim if fails report and @unknown_fields == :ignore { identical(report.failures, @failures) }
+  claim if fails report and @unknown_fields == :ignore { is_report_of(report, @failures) }
 
   Form { fields, unknown_fields, known, failures: found } = take self
   var failures = found
@@ -93,18 +99,20 @@ pub fn Form.finish(take self) -> Passed fails Invalid<E> {
     }
   }
 
-  if not failures.is_empty() { fail Invalid { failures } }
+  if not failures.is_empty() { fail Invalid<E>.of(failures) }
   Passed {}
 }
 
 pub fn Field.has_passed(self) -> Bool { @value is not none }
 
-// Returns a field's value. The field has to be from the form that passed, and not from another.
-pub fn Passed.get<T>(self, take field: Field<T>) -> T {
-  require field.has_passed()
-  claim identical(some(result), field.value)
+// Returns a field's value. Only another form's field can have none, and then the record is skipped,
+// as it would be if a rule had needed that field.
+pub fn Passed.get<E: Owned, T>(self, take field: Field<T>) -> T fails Invalid<E> {
+  claim succeeds == field.has_passed()
+  claim if succeeds { identical(some(result), field.value) }
+  claim if fails report { report.is_skip() }
 
-  (take field.value) else never
+  (take field.value) else fail Invalid<E>.new(:skipped(field.distance))
 }
 
 spec fn field_failures<T, E: Owned>(
@@ -115,3 +123,6 @@ spec fn field_failures<T, E: Owned>(
   value = fields.get(name) else return [([:field(name)], :missing)]
   failures_at<T, E>([:field(name)], value, validator)
 }
+
+// This is for the laws in proved.stet.
+internal spec fn Form.found(self) -> List<Failure<E>> { @failures }

@@ -1,6 +1,6 @@
 // Laws about a whole form, from its start to its finish. This file is only here for its proofs, and
 // the package's users can't import it.
-import ./validate { Field, Input, Invalid, Validator }
+import ./validate { Field, Form, Input, Invalid, Validator }
 
 pub data Problem { code: Int }
 
@@ -55,6 +55,38 @@ pub proof fn order_changes_nothing_else(
       and reordered(input, a, b, c, rule) fails other {
     is_permutation(one.failures, other.failures)
   }
+
+  // Each check finds the same as it would in a form of its own, wherever it comes.
+  if in_order(input, a, b, c, rule) fails one
+      and reordered(input, a, b, c, rule) fails other
+      and field_alone(input, "a", a) returns (form_a, first)
+      and field_alone(input, "b", b) returns (form_b, second)
+      and field_alone(input, "c", c) returns (form_c, _)
+      and rule_alone(input, first, second, rule) returns form_rule {
+    forward = form_a.found() + form_b.found() + form_rule.found() + form_c.found()
+    backward = form_c.found() + form_b.found() + form_a.found() + form_rule.found()
+    prove validate.is_report_of<Problem>(one, forward)
+    prove validate.is_report_of<Problem>(other, backward)
+    validate.reports_agree<Problem>(one, other, forward, backward)
+  }
+}
+
+fn field_alone(input: Input<Problem>, name: Str, check: Check) -> (Form<Problem>, Field<Int>)
+    fails Invalid<Problem> {
+  var form = input.record()
+  field = form.field(name, check)
+  (form, field)
+}
+
+fn rule_alone(
+  input: Input<Problem>,
+  first: Field<Int>,
+  second: Field<Int>,
+  rule: Rule,
+) -> Form<Problem> fails Invalid<Problem> {
+  var form = input.record()
+  form.rule(first, second, rule)
+  form
 }
 
 pub proof fn nothing_unchecked_gets_out(

@@ -3,6 +3,8 @@ part of validate
 
 // Every failure of one validation, in order. There's always at least one.
 pub type Invalid<E: Owned> { pub readonly failures: List<Failure<E>> } where failures.size > 0
+  // A skipped check is only reported if there's nothing else to report, and then only once.
+  claim @failures.size == 1 or every failure in @failures { not failure.is_skip() }
 
 // The path leads from the value that was validated to the part that's wrong.
 pub data Failure<E: Owned> { path: List<Step>, reason: Reason<E> }
@@ -26,6 +28,9 @@ pub type Reason<E: Owned> =
   | not_one_of(choices: List<Text>)
   // What each alternative found wrong. Those paths go on from where this failure's path ends.
   | no_match(alternatives: List<Invalid<E>>)
+  // A check couldn't run, since a field that it needs didn't pass. The distance is how many other
+  // skipped checks lie between it and the failure that caused them.
+  | skipped(distance: Int)
 
 pub table Kind | description: Str {
   bool         | "true or false"
@@ -42,6 +47,42 @@ pub fn Invalid.new(take reason: Reason<E>) -> Invalid<E> {
 
   Invalid { failures: [Failure { path: [], reason }] }
 }
+
+// Makes one report of all that some checks found. A skip is only there to keep its value from
+// passing until the failure behind it is reported, so any real failure takes its place.
+fn Invalid.of(take found: List<Failure<E>>) -> Invalid<E> {
+  require not found.is_empty()
+  claim is_report_of(result, found)
+  claim identical(without_skips(account(result.failures)), without_skips(account(found))) by {
+    account_of_real_failures<E>(found)
+    account_of_real_failures<E>(result.failures)
+  }
+
+  var failures = found
+  if failures.all(Failure.is_skip) {
+    nearest = failures.find_min_by(skip_rank) else never
+    return Invalid { failures: [failures.swap_remove(nearest)] }
+  }
+
+  failures.retain(failure => not failure.is_skip())
+  Invalid { failures }
+}
+
+fn Failure.is_skip(self) -> Bool { @reason is :skipped(_) }
+
+// Puts a skip before those that it caused. Ties go by path, and not by which came first, so that
+// reordering checks doesn't change which one is reported.
+fn skip_rank<E: Owned>(failure: Failure<E>) -> (Int, List<(Int, Text)>) {
+  steps = failure.path.map(step => match step {
+    :field(name) => (-1, copy name)
+    :index(index) => (Int(index), "")
+  })
+
+  (if failure.reason is :skipped(distance) { distance } else { 0 }, steps)
+}
+
+// Says whether all that's wrong is that a check was skipped.
+fn Invalid.is_skip(self) -> Bool { @failures[0].is_skip() }
 
 // Returns the same failures as seen from the value one step further out.
 pub fn Invalid.under(take self, step: Step) -> Invalid<E> {
@@ -101,6 +142,7 @@ Reason<E: Owned + Shown> is Shown {
       :too_few(min) => "must have at least {min.with_noun("item", "items")}"
       :too_many(max) => "must have at most {max.with_noun("item", "items")}"
       :not_one_of(choices) => "must be one of {choices.join(", ")}"
+      :skipped(_) => "a check couldn't run"
       :no_match(alternatives) => {
         accounts = alternatives.map(report => "({report.lines().join("; ")})")
         "matches no alternative: {accounts.join(" or ")}"
@@ -119,4 +161,50 @@ spec fn account<E: Owned>(failures: [Failure<E>]) -> Account<E> {
 
 spec fn account_under<E: Owned>(start: [Step], failures: [Failure<E>]) -> Account<E> {
   failures.map(failure => (start + failure.path, failure.reason))
+}
+
+// This isn't a `filter`, which only takes paths that fit in memory.
+spec fn without_skips<E: Owned>(found: Account<E>) -> Account<E> {
+  found.flat_map(entry => if entry.1 is :skipped(_) { [] } else { [entry] })
+}
+
+spec fn real_failures<E: Owned>(failures: [Failure<E>]) -> List<Failure<E>> {
+  failures.filter(failure => not failure.is_skip())
+}
+
+// A report has all the real failures that were found, in order, or else the skip that ranks first.
+internal spec fn is_report_of<E: Owned>(report: Invalid<E>, found: [Failure<E>]) -> Bool {
+  opaque
+  if real_failures(found).is_empty() {
+    report.is_skip()
+      and (any skip in found { identical(report.failures[0], skip) })
+      and every skip in found {
+        identical(skip, report.failures[0]) or skip_rank(report.failures[0]) < skip_rank(skip)
+      }
+  } else {
+    identical(report.failures, real_failures(found))
+  }
+}
+
+// Reports of the same findings differ only in their order.
+internal proof fn reports_agree<E: Owned>(
+  one: Invalid<E>,
+  other: Invalid<E>,
+  a: [Failure<E>],
+  b: [Failure<E>],
+) {
+  claim if is_report_of(one, a) and is_report_of(other, b) and is_permutation(a, b) {
+    is_permutation(one.failures, other.failures)
+  }
+
+  permutation_filter(a, b, failure => not failure.is_skip())
+  permutation_size(real_failures(a), real_failures(b))
+  permutation_has_same_items(a, b)
+  permutation_has_same_items(b, a)
+}
+
+proof fn account_of_real_failures<E: Owned>(failures: [Failure<E>]) {
+  claim identical(without_skips(account(failures)), account(real_failures(failures)))
+
+  if not failures.is_empty() { account_of_real_failures<E>(failures[..failures.size - 1]) }
 }

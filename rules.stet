@@ -7,6 +7,8 @@ part of validate
 //
 // What `test` returns is a field like any other, so it may be a constructor such as `Period.new`,
 // and a later rule may need it.
+//
+// The fields may be those of a record further out. A form with a skipped rule doesn't pass.
 pub fn Form.rule<E: Owned, A, B, T>(
   edit self,
   first: Field<A>,
@@ -27,11 +29,17 @@ pub fn Form.rule<E: Owned, A, B, T>(
         and identical(self, old self)
     }
   } else {
-    not result.has_passed() and identical(self, old self)
+    not result.has_passed()
+      and identical(
+        account(@failures),
+        account(old @failures) + [([], :skipped(nearest_failure(first, second)))],
+      )
   }
 
-  // A field that didn't pass has been reported already, so a skipped rule adds nothing.
-  (some(a), some(b)) = (first.value, second.value) else return Field { value: none }
+  // The field that didn't pass may be another form's, so this one has to be kept from passing too.
+  (some(a), some(b)) = (first.value, second.value)
+    else return @reject<T>(Invalid<E>.new(:skipped(nearest_failure(first, second))))
+
   made = apply_rule<E, A, B, T>(a, b, test) catch report {
     return @reject<T>(if at is some(name) { report.under(:field(name)) } else { report })
   }
@@ -57,6 +65,15 @@ pub fn Field.zip<T: Copy, U: Copy>(self, other: Field<U>) -> Field<(T, U)> {
     identical(some(a), @value) and identical(some(b), other.value)
   }
 
-  (some(a), some(b)) = (@value, other.value) else return Field { value: none }
+  (some(a), some(b)) = (@value, other.value)
+    else return Field { value: none, distance: nearest_failure(self, other) }
+
   Field { value: some((a, b)) }
+}
+
+// Returns the least distance of those of two fields that didn't pass.
+fn nearest_failure<A, B>(first: Field<A>, second: Field<B>) -> Int {
+  if first.has_passed() { return second.distance }
+  if second.has_passed() { return first.distance }
+  min(first.distance, second.distance)
 }

@@ -12,8 +12,8 @@ pub fn Input.both<E: Owned, A, B>(self, first: Validator<A, E>, second: Validato
 
   claim if fails report {
     identical(
-      account(report.failures),
-      failures_at<A, E>([], @value, first) + failures_at<B, E>([], @value, second),
+      without_skips(account(report.failures)),
+      without_skips(failures_at<A, E>([], @value, first) + failures_at<B, E>([], @value, second)),
     )
   }
 
@@ -30,7 +30,7 @@ pub fn Input.both<E: Owned, A, B>(self, first: Validator<A, E>, second: Validato
 
   match (take a, take b) {
     (some(x), some(y)) => (x, y)
-    else => fail Invalid { failures }
+    else => fail Invalid<E>.of(failures)
   }
 }
 

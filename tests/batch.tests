@@ -178,3 +178,20 @@ test "which record is named doesn't depend on the order of the checks" {
 
   expect lines == ["a: a check couldn't run"]
 }
+
+test "a zipped field is as near to the failure as the nearer of its parts" {
+  unit = failed_unit()
+  lines = complaints(`{"z": {"mass": 5}, "a": {}}`, input => {
+    var form = input.record()
+    row = form.field("z", field => check_row(field, unit))
+    _ = form.field("a", field => {
+      var inner = field.record()
+      inner.rule(row.zip(unit), row, (_, _) => panic("was run"))
+      _ = inner.finish()
+    })
+
+    _ = form.finish()
+  })
+
+  expect lines == ["a: a check couldn't run"]
+}
