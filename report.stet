@@ -198,9 +198,7 @@ internal proof fn reports_agree<E: Owned>(
   }
 
   permutation_filter(a, b, failure => not failure.is_skip())
-  permutation_size(real_failures(a), real_failures(b))
   permutation_has_same_items(a, b)
-  permutation_has_same_items(b, a)
 }
 
 proof fn account_of_real_failures<E: Owned>(failures: [Failure<E>]) {
