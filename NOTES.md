@@ -5,6 +5,11 @@
   ignored unless the validator asks for them to be refused.
 - Does a field that holds null count as left out? Here it does for an optional field. For a
   required one, the null goes to the field's validator like any other value.
+- If an alternative lacks only a skipped rule, may a later one that passes give the value? Here it
+  may not, and isn't tried, since the earlier one might have won.
+- May `Passed` take the error type? `passed.get` needs it to skip a record when it's asked for an
+  outer field that didn't pass, and would otherwise have to crash. So a function that names the type
+  has to write `Passed<E>`, even if its rules use only their own record's fields.
 
 ## Rules that must always hold
 1. I get a value back only when every check has passed, and I always get one then.
@@ -14,6 +19,11 @@
 5. A rule across fields runs whenever the fields it needs have passed, even if others failed, and
    never otherwise.
 6. If I reorder independent checks, only the order of the failures changes.
+7. Whatever the input, I get a value or at least one failure, and never a crash, also when rules
+   need fields further out.
+8. A skipped rule hides no independent failure, and adds none beside the failure that caused it to be
+   skipped.
+9. A record that holds a skipped rule hasn't passed, and nor has anything that contains it.
 
 ## Other rules
 - A JSON number is an int only if it's written without a fraction or an exponent and fits 64 bits.
@@ -24,3 +34,6 @@
 - An optional field that's left out has passed, so a rule that needs it runs, and is given none.
 - Two checks that find the same fault each report it, as when `both` is given two validators of text
   and the value is a number.
+- If several records need a failed field outside the value, "a check couldn't run" is reported at
+  one of them: the first by path, with names in byte order, whatever order the checks are in. It's
+  never at a record that was only skipped in turn, and a rule's `at` doesn't move it.

@@ -77,7 +77,7 @@ has to handle their failures itself.
 | `optional(v)` | Null as none, or what `v` accepts |
 | `list(v, min, max)` | A list of what `v` accepts |
 | `dictionary(v, min, max)` | A record with any names, as a Map |
-| `either(a, b)` | What `a` accepts, or else what `b` does. Nest it for more |
+| `either(a, b)` | What `a` accepts, or if `a` refuses it, what `b` does. Nest it for more |
 | `tag(name, v)` | A record whose field `name` says what form it takes. `match` on the result |
 | `both(a, b)` | What both validators accept, as a pair |
 | `ensure_all([(condition, problem), …])` | Anything, if every condition is true |
@@ -91,10 +91,36 @@ Value.
 | `field(name, v)` | Checks a field that has to be there |
 | `optional(name, v)` | Checks a field that may be left out or null |
 | `rule(a, b, test, at: name)` | Runs `test` on two fields if both passed, and skips it otherwise. What it returns is a new field. For more fields, pass `a.zip(b)`. Without `at`, it reports at the record |
-| `finish()` | Fails with all that the form found, or returns `passed`, whose `get` gives each field's value |
+| `finish()` | Fails with all that the form found, or returns a `Passed<E>`, whose `get` gives each field's value |
 
 A validator that could return or fail between `record()` and `finish()` doesn't compile, so failures
 can't be lost that way.
+
+### Fields further out
+A rule may need a field of any record around it:
+
+```stet
+fn check_batch(input: Input) -> List<F64> {
+  var form = input.record()
+  unit = form.field("unit", field => field.one_of(["mg", "g"]))
+  rows = form.field("rows", field => field.list(item => {
+    var row = item.record()
+    mass = row.field("mass", cell => cell.float(min: 0))
+    grams = row.rule(unit, mass, (name, size) => if name == "mg" { size / 1000 } else { size })
+    row.finish().get(grams)
+  }))
+
+  form.finish().get(rows)
+}
+```
+If that field didn't pass, the rule is skipped, and the field's failure is reported once. Every other
+check still runs. The rule's record hasn't passed, and nor has anything that contains it, so a rule
+that needs one of those is skipped too. So is an `either` that comes to an alternative which lacks
+only a skipped rule. Asking `passed.get` for an outer field that didn't pass skips the record too.
+
+If the field lies outside the value that's being validated, and there's nothing else to report, you
+get one `:skipped` failure, "a check couldn't run", at the record that holds the rule. A validator
+that catches an inner one's report sees a skip in the same form, and should fail with it again.
 
 ## Failures
 `run` fails with an `Invalid<E>`, whose `failures` is never empty. Each has a `path` of `:field(name)`
@@ -110,12 +136,16 @@ passes, that's one `:no_match` failure. It holds a report for each, with paths t
 - `bool`, `int`, `float` and `text` accept exactly the values within their limits, and return them.
   `parse_int` and `parse_float` return nothing outside their limits.
 - `optional`, `list`, `dictionary`, `either`, `tag`, `both` and `ensure_all` pass exactly when the
-  value has the right kind and size and the checks inside them pass, or for `either`, one does.
-- A list reports every failure of every item, once, in order and under the item's index. `both`
-  reports the failures of one validator and then the other's.
-- A form adds each field's failures after those it has, under the field's name. If it has any,
-  `finish` fails and reports them all in order.
+  value has the right kind and size and the checks inside them pass. For `either`, that's the first,
+  or the second if the first wasn't skipped. If neither passes and one was skipped, so is `either`.
+- Skips aside, a list reports every failure of every item, once, in order and under the item's index,
+  and `both` reports the failures of one validator and then the other's.
+- A form adds each field's failures after those it has, under the field's name. If it has any, or a
+  rule was skipped, `finish` fails. It reports all the failures that aren't skips, in order.
 - A rule is called once if its fields have passed, whatever else failed, and otherwise never.
+- A report never holds a skip beside another failure, or more than one skip.
+- `passed.get` doesn't panic, whichever form its field is from, and gives a value exactly if that
+  field passed.
 - For a form of three fields and a rule (proved.stet), a value comes back only if all four passed,
   and two different orders of them give the same value, or the same failures in another order.
 
@@ -124,10 +154,10 @@ those don't use a call. They don't cover a validator that edits what it captures
 calls itself.
 
 **Only tested:** reordering in any other form, a dictionary's values and failures, the report on
-unknown fields, what `:no_match` holds, which reason a check gives, `one_of`, parsing numbers and
-JSON, and printing. tests/model.tests compares generated, nested validators with a plain model.
+unknown fields, what `:no_match` holds, which record a skip is reported at, which reason a check
+gives, `one_of`, parsing numbers and JSON, and printing. So is that a whole nested validator never
+panics. tests/model.tests compares generated, nested validators with a plain model, including ones
+that need fields further out.
 
-**Checked at run time:** `passed.get` panics if it's given a field that didn't pass. That can only
-happen to a field from another form, or to the result of a rule that needed one. A validator that
-calls itself uses stack for each level of its input, so limit the depth of any Value that you build
-from untrusted data.
+**Checked at run time:** a validator that calls itself uses stack for each level of its input, so
+limit the depth of any Value that you build from untrusted data.
