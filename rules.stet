@@ -30,6 +30,7 @@ pub fn Form.rule<E: Owned, A, B, T>(
     }
   } else {
     not result.has_passed()
+      and identical(self, Form { ..old self, failures: @failures })
       and identical(
         account(@failures),
         account(old @failures) + [([], :skipped(nearest_failure(first, second)))],
