@@ -173,7 +173,7 @@ spec fn real_failures<E: Owned>(failures: [Failure<E>]) -> List<Failure<E>> {
 }
 
 // A report has all the real failures that were found, in order, or else the skip that ranks first.
-internal spec fn is_report_of<E: Owned>(report: Invalid<E>, found: [Failure<E>]) -> Bool {
+spec fn is_report_of<E: Owned>(report: Invalid<E>, found: [Failure<E>]) -> Bool {
   opaque
   if real_failures(found).is_empty() {
     report.is_skip()

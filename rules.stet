@@ -17,6 +17,7 @@ pub fn Form.rule<E: Owned, A, B, T>(
   at: Str? = none,
 ) -> ignorable Field<T> {
   claim apply_rule.calls.size == if first.has_passed() and second.has_passed() { 1 } else { 0 }
+  claim identical(self, Form { ..old self, failures: @failures })
   claim if first.value is some(a) and second.value is some(b) {
     if apply_rule<E, A, B, T>(a, b, test) fails report {
       not result.has_passed()
@@ -30,7 +31,6 @@ pub fn Form.rule<E: Owned, A, B, T>(
     }
   } else {
     not result.has_passed()
-      and identical(self, Form { ..old self, failures: @failures })
       and identical(
         account(@failures),
         account(old @failures) + [([], :skipped(nearest_failure(first, second)))],
