@@ -151,6 +151,11 @@ Reason<E: Owned + Shown> is Shown {
   }
 }
 
+// Says whether a report has just one failure, of the value itself and for this reason.
+spec fn Invalid.says_only(self, reason: Reason<E>) -> Bool {
+  @failures is [failure] and failure.path.is_empty() and identical(failure.reason, reason)
+}
+
 // Claims speak of failures as pairs of a path and a reason, since a proof can't lengthen the path
 // in a Failure without showing that it fits in memory.
 type Account<E> = List<(List<Step>, Reason<E>)>

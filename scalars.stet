@@ -4,6 +4,7 @@ part of validate
 pub fn Input.bool(self) -> Bool fails Invalid<E> {
   claim succeeds == (@value is :bool(_))
   claim if succeeds { @value is :bool(flag) and result == flag }
+  claim if fails report { report.says_only(:expected(:bool)) }
 
   :bool(flag) = @value else fail Invalid<E>.new(:expected(:bool))
   flag
@@ -15,6 +16,12 @@ pub fn Input.int(self, min: Int = Int.min_value(), max: Int = Int.max_value()) -
     fails Invalid<E> {
   claim succeeds == (@value is :int(number) and min <= number <= max)
   claim if succeeds { @value is :int(number) and result == number }
+  claim if fails report {
+    report.says_only(match @value {
+      :int(number) => if number < min { :too_small(min) } else { :too_large(max) }
+      else => :expected(:int)
+    })
+  }
 
   :int(number) = @value else fail Invalid<E>.new(:expected(:int))
   if number < min { fail Invalid<E>.new(:too_small(min)) }
@@ -33,6 +40,13 @@ pub fn Input.float(self, min: F64 = -F64.max_value(), max: F64 = F64.max_value()
 
   claim if succeeds and @value is :int(whole) { result == F64(whole) }
   claim if succeeds and @value is :float(number) { result == number }
+  claim if fails report {
+    report.says_only(match @value {
+      :int(whole) => limit_missed<E>(F64(whole), min, max)
+      :float(number) if number.is_finite() => limit_missed<E>(number, min, max)
+      else => :expected(:float)
+    })
+  }
 
   number = match @value {
     :int(whole) => F64(whole)
@@ -46,10 +60,20 @@ pub fn Input.float(self, min: F64 = -F64.max_value(), max: F64 = F64.max_value()
   number
 }
 
+spec fn limit_missed<E: Owned>(number: F64, min: F64, max: F64) -> Reason<E> {
+  if min <= number { :float_too_large(max) } else { :float_too_small(min) }
+}
+
 // Accepts text as it is, without trimming it. The limits count Unicode code points.
 pub fn Input.text(self, min: Int = 0, max: Int = Int.max_value()) -> Text fails Invalid<E> {
   claim succeeds == (@value is :text(text) and min <= text.char_count() <= max)
   claim if succeeds { @value is :text(text) and result == text }
+  claim if fails report {
+    report.says_only(match @value {
+      :text(text) => if text.char_count() < min { :too_short(min) } else { :too_long(max) }
+      else => :expected(:text)
+    })
+  }
 
   :text(text) = @value else fail Invalid<E>.new(:expected(:text))
   length = text.char_count()
@@ -61,26 +85,84 @@ pub fn Input.text(self, min: Int = 0, max: Int = Int.max_value()) -> Text fails 
 // Like `int`, but also accepts the number as text, as an HTML form or a CSV file sends it.
 pub fn Input.parse_int(self, min: Int = Int.min_value(), max: Int = Int.max_value()) -> Int
     fails Invalid<E> {
-  claim if succeeds { min <= result <= max }
+  spec given = int_in(@value)
+
+  claim succeeds == (given is some(number) and min <= number <= max)
+  claim if succeeds { min <= result <= max and given == result }
+  claim if fails report {
+    report.says_only(match given {
+      some(number) => if number < min { :too_small(min) } else { :too_large(max) }
+      none => :expected(:int)
+    })
+  }
 
   :text(text) = @value else return @int(min, max)
   number = text.trim().to_int() else fail Invalid<E>.new(:expected(:int))
   Input<E> { value: Value.int(number) }.int(min, max)
 }
 
+// The whole number that a value holds or spells, if it fits an Int.
+spec fn int_in(value: Value) -> Int? {
+  match value {
+    :int(number) => number
+    :text(text) => {
+      number = try parsed_int(text.trim())
+      if Int.min_value() <= number <= Int.max_value() { number } else { none }
+    }
+    else => none
+  }
+}
+
 // Like `float`, but also accepts the number as text.
 pub fn Input.parse_float(self, min: F64 = -F64.max_value(), max: F64 = F64.max_value()) -> F64
     fails Invalid<E> {
-  claim if succeeds { min <= result <= max }
+  spec given = float_in(@value)
+
+  claim succeeds == (given is some(number) and min <= number <= max)
+  claim if succeeds {
+    min <= result <= max and given is some(number) and result == number
+  }
+
+  claim if fails report {
+    report.says_only(match given {
+      some(number) => limit_missed<E>(number, min, max)
+      none => :expected(:float)
+    })
+  }
 
   :text(text) = @value else return @float(min, max)
   number = text.trim().to_float() else fail Invalid<E>.new(:expected(:float))
   Input<E> { value: Value.float(number) }.float(min, max)
 }
 
+// The finite number that a value holds or spells.
+spec fn float_in(value: Value) -> F64? {
+  number = match value {
+    :int(whole) => return F64(whole)
+    :float(given) => given
+    :text(text) => try text.trim().to_float()
+    else => return none
+  }
+
+  if number.is_finite() { number } else { none }
+}
+
 // Returns the first choice that prints as the given text, as in `one_of(["mg", "g"])`, or
 // `one_of(Plan.all)` for a variant.
 pub fn Input.one_of<E: Owned, T: Shown + Copy>(self, choices: [T]) -> T fails Invalid<E> {
+  claim succeeds == (@value is :text(text) and any choice in choices { "{choice}" == text })
+  claim if succeeds and @value is :text(text) {
+    choices.find_where(choice => "{choice}" == text) is some(first)
+      and identical(result, choices[first])
+  }
+
+  claim if fails report and @value is not :text(_) { report.says_only(:expected(:text)) }
+  claim if fails report and @value is :text(_) {
+    report.failures is [Failure { path: [], reason: :not_one_of(names) }]
+      and names.size == choices.size
+      and every i, choice in choices { names[i] == "{choice}" }
+  }
+
   text = @text()
   for choice in choices {
     if "{choice}" == text { return choice }

@@ -67,3 +67,14 @@ test "a choice is a word or one of the user's cases" {
   expect complaints(`"Team"`, input => input.one_of(Plan.all)) == ["must be one of free, team"]
   expect complaints("1", input => input.one_of(Plan.all)) == ["must be text"]
 }
+
+test "any number that's printed is parsed back" (whole: Int, number: F64) {
+  expect raw(:text("{whole}")).parse_int() == whole
+  if number.is_finite() { expect raw(:text("{number}")).parse_float() == number }
+}
+
+test "only ASCII spaces are trimmed, and only around a number" {
+  expect raw(:text("\t7\r\n")).parse_int() == 7 and raw(:text("\t7\r\n")).parse_float() == 7
+  expect raw(:text("\u{a0}7")).parse_int() fails _ and raw(:text("\u{a0}7")).parse_float() fails _
+  expect raw(:text(" g ")).text() == " g " and raw(:text(" g ")).one_of(["g"]) fails _
+}

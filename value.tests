@@ -9,7 +9,8 @@ test "JSON becomes a tree, and a record keeps the order of its fields" {
 test "only a number that's written whole, and fits, is an int" {
   expect Value.from_json("9223372036854775807") == :int(Int.max_value())
   expect Value.from_json("9223372036854775808") == :float(9223372036854775808.0)
-  expect Value.from_json("3.0") == :float(3.0)
+  expect Value.from_json("-9223372036854775808") == :int(Int.min_value())
+  expect Value.from_json(each("3.0", "3e0", "3E0", "30e-1")) == :float(3.0)
 }
 
 test "JSON that can't be read without a guess is refused" {
