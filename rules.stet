@@ -51,6 +51,13 @@ pub fn Form.rule<E: Owned, A, B, T>(
 // This has a name so that a claim can count its calls.
 fn apply_rule<E: Owned, A, B, T>(a: A, b: B, test: fn(A, B) -> T fails Invalid<E> | E) -> T
     fails Invalid<E> {
+  claim succeeds == (test(a, b) succeeds)
+  claim if succeeds and test(a, b) returns made { identical(result, made) }
+  claim if test(a, b) fails Invalid(inner) { fails outer and identical(outer, inner) }
+  claim if own_error<T, E>(() => test(a, b)) is some(problem) {
+    fails report and report.says_only(:custom(problem))
+  }
+
   reporting<T, E>(() => test(a, b))
 }
 

@@ -42,6 +42,8 @@ pub fn Input.ensure_all(self, take conditions: List<(Bool, E)>) fails Invalid<E>
     report.failures.size == conditions.count(condition => not condition.0)
   }
 
+  claim if fails report { identical(account(report.failures), unmet<E>(conditions)) }
+
   var failures = List<Failure<E>>()
   for (holds, problem) in take conditions {
     if not holds {
@@ -50,4 +52,9 @@ pub fn Input.ensure_all(self, take conditions: List<(Bool, E)>) fails Invalid<E>
   }
 
   if not failures.is_empty() { fail Invalid { failures } }
+}
+
+// The problem beside each condition that's false, as a failure of the value itself.
+spec fn unmet<E: Owned>(conditions: [(Bool, E)]) -> Account<E> {
+  conditions.flat_map(((holds, problem)) => if holds { [] } else { [([], :custom(problem))] })
 }

@@ -23,6 +23,9 @@ pub fn run<T, E: Owned>(value: Value, validator: Validator<T, E>) -> T fails Inv
   claim succeeds == (validator(input) succeeds)
   claim if succeeds and validator(input) returns made { identical(result, made) }
   claim if validator(input) fails Invalid(inner) { fails outer and identical(outer, inner) }
+  claim if own_error<T, E>(() => validator(input)) is some(problem) {
+    fails report and report.says_only(:custom(problem))
+  }
 
   reporting<T, E>(() => validator(Input { value }))
 }
@@ -32,6 +35,12 @@ fn reporting<T, E: Owned>(code: fn() -> T fails Invalid<E> | E) -> T fails Inval
   (code() catch Invalid(report) { fail report }) catch problem {
     fail Invalid<E>.new(:custom(problem))
   }
+}
+
+// The error of the user's own type that their code fails with, if it does. No pattern can name E.
+spec fn own_error<T, E: Owned>(code: fn() -> T fails Invalid<E> | E) -> E? {
+  _ = (code() catch Invalid(_) { return none }) catch problem { return some(problem) }
+  none
 }
 
 // What a validator has to say about a value that lies at the end of a path.
