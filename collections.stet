@@ -30,6 +30,7 @@ pub fn Input.list<E: Owned, T>(
       and every i, value in values { identical(result[i], run<T, E>(value, item)) }
   }
 
+  claim if fails report and @value is not :list(_) { report.says_only(:expected(:list)) }
   claim if fails report and @value is :list(values) {
     identical(
       without_skips(account(report.failures)),
@@ -74,10 +75,40 @@ pub fn Input.dictionary<E: Owned, T>(
     == (@value is :record(values)
       and min <= values.size <= max
       and every _, value in values { run<T, E>(value, item) succeeds })
+  claim if succeeds and @value is :record(values) {
+    result.keys() == values.keys()
+      and every name, value in values { identical(result[name], run<T, E>(value, item)) }
+  }
+
+  claim if fails report and @value is not :record(_) { report.says_only(:expected(:record)) }
+  claim if fails report and @value is :record(values) {
+    identical(
+      without_skips(account(report.failures)),
+      without_skips(
+        account(size_failures<E>(values.size, min, max))
+          + entry_failures<T, E>(values.entry_list(), item)
+      ),
+    )
+  }
 
   :record(values) = @value else fail Invalid<E>.new(:expected(:record))
   var items = Map<Text, T>(), failures = size_failures<E>(values.size, min, max)
+  spec entries = values.entry_list()
   for name, value in values {
+    spec done = entries[..values.size - _rest.size()]
+
+    invariant identical(
+      account(failures),
+      account(size_failures<E>(values.size, min, max)) + entry_failures<T, E>(done, item),
+    )
+    invariant failures.is_empty()
+      == (min <= values.size <= max
+        and every entry in done { run<T, E>(entry.value, item) succeeds })
+    invariant if failures.is_empty() {
+      items.keys() == values.keys()[..done.size]
+        and every entry in done { identical(items[entry.key], run<T, E>(entry.value, item)) }
+    }
+
     items[name] = run<T, E>(value, item) catch report {
       failures.append(report.under(:field(name)).failures)
       continue
@@ -89,6 +120,15 @@ pub fn Input.dictionary<E: Owned, T>(
 }
 
 fn size_failures<E: Owned>(size: Int, min: Int, max: Int) -> List<Failure<E>> {
+  claim result.is_empty() == (min <= size <= max)
+  claim if size < min {
+    result is [Failure { path: [], reason: :too_few(least) }] and least == min
+  }
+
+  claim if min <= size and max < size {
+    result is [Failure { path: [], reason: :too_many(most) }] and most == max
+  }
+
   if size < min { return [Failure { path: [], reason: :too_few(min) }] }
   if size > max { return [Failure { path: [], reason: :too_many(max) }] }
   []
@@ -99,4 +139,14 @@ spec fn item_failures<T, E: Owned>(values: [Value], item: Validator<T, E>) -> Ac
   if values.is_empty() { return [] }
   last = values.size - 1
   item_failures<T, E>(values[..last], item) + failures_at<T, E>([:index(last)], values[last], item)
+}
+
+// The failures of each entry in turn, each under its name.
+spec fn entry_failures<T, E: Owned>(
+  entries: [MapEntry<Text, Value>],
+  item: Validator<T, E>,
+) -> Account<E> {
+  last = entries.last() else return []
+  entry_failures<T, E>(entries[..entries.size - 1], item)
+    + failures_at<T, E>([:field(last.key)], last.value, item)
 }
