@@ -26,6 +26,15 @@ pub fn Input.either<E: Owned, T>(self, first: Validator<T, E>, second: Validator
     }
   }
 
+  claim if fails report and run<T, E>(@value, first) fails one {
+    if one.is_skip() {
+      identical(report, one)
+    } else {
+      run<T, E>(@value, second) fails other
+        and if other.is_skip() { identical(report, other) } else { is_no_match(report, one, other) }
+    }
+  }
+
   run<T, E>(@value, first) catch first_report {
     if first_report.is_skip() { fail first_report }
     run<T, E>(@value, second) catch second_report {
@@ -46,6 +55,17 @@ fn Invalid.into_alternatives(take self) -> List<Invalid<E>> {
   [self]
 }
 
+// Says whether a report is one failure to match, which holds all that two alternatives found.
+spec fn is_no_match<E: Owned>(report: Invalid<E>, one: Invalid<E>, other: Invalid<E>) -> Bool {
+  report.failures is [Failure { path: [], reason: :no_match(held) }]
+    and identical(held, tried_in(one) + tried_in(other))
+}
+
+// An alternative that's itself a choice counts as those that it tried.
+spec fn tried_in<E: Owned>(report: Invalid<E>) -> List<Invalid<E>> {
+  if report.failures is [Failure { path: [], reason: :no_match(held) }] { held } else { [report] }
+}
+
 // Checks the one field that says which form a record takes, for the caller to `match` on. It fails
 // at once if that field is bad, since nothing then says how to check the others.
 pub fn Input.tag<E: Owned, T>(self, name: Str, validator: Validator<T, E>) -> T fails Invalid<E> {
@@ -53,6 +73,17 @@ pub fn Input.tag<E: Owned, T>(self, name: Str, validator: Validator<T, E>) -> T 
     == (@value is :record(fields)
       and fields.get(name) is some(value)
       and run<T, E>(value, validator) succeeds)
+  claim if succeeds and @value is :record(fields) {
+    identical(result, run<T, E>(fields[name], validator))
+  }
+
+  claim if fails report and @value is not :record(_) { report.says_only(:expected(:record)) }
+  claim if fails report and @value is :record(fields) {
+    identical(
+      without_skips(account(report.failures)),
+      without_skips(field_failures<T, E>(fields, name, validator)),
+    )
+  }
 
   var form = @record()
   tag = form.field<T>(name, validator)
