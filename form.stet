@@ -34,6 +34,12 @@ pub check Passed<E: Owned> {}
 pub fn Input.record(self, unknown_fields: UnknownFields = :ignore) -> Form<E> fails Invalid<E> {
   claim succeeds == (@value is :record(_))
   claim if succeeds { result.failures.is_empty() }
+  claim if succeeds and @value is :record(fields) {
+    identical(result.fields, fields)
+      and every name, _ in fields { result.would_refuse(name) == (unknown_fields == :refuse) }
+  }
+
+  claim if fails report { report.says_only(:expected(:record)) }
 
   :record(fields) = @value else fail Invalid<E>.new(:expected(:record))
   Form { fields, unknown_fields, known: Set(), failures: [] }
@@ -48,6 +54,7 @@ pub fn Form.field<E: Owned, T>(edit self, name: Str, validator: Validator<T, E>)
     account(@failures),
     account(old @failures) + field_failures<T, E>(@fields, name, validator),
   )
+  claim @has_asked_for(name, old self)
 
   if @unknown_fields == :refuse { @known.add(name) }
   value = @fields.get(name) else return @reject<T>(Invalid<E>.new(:missing).under(:field(name)))
@@ -61,11 +68,20 @@ pub fn Form.optional<E: Owned, T>(edit self, name: Str, validator: Validator<T, 
     == (@fields.get(name) is not some(value)
       or value is :null
       or run<T, E>(value, validator) succeeds)
+  claim if result.value is some(made) {
+    if @fields.get(name) is some(value) and value is not :null {
+      identical(made, some(run<T, E>(value, validator)))
+    } else {
+      made is none
+    }
+  }
+
   claim identical(
     account(@failures),
     account(old @failures)
       + if result.has_passed() { [] } else { field_failures<T, E>(@fields, name, validator) },
   )
+  claim @has_asked_for(name, old self)
 
   if not @fields.has(name) { return Field { value: some(none) } }
   @field<T?>(name, input => input.optional<T>(validator))
@@ -87,17 +103,38 @@ pub fn Form.finish(take self) -> Passed<E> fails Invalid<E> {
     identical(report.failures.first_items(real_failures(@failures).size), real_failures(@failures))
   }
 
-  claim if fails report and @unknown_fields == :ignore { is_report_of(report, @failures) }
+  claim if fails report and every name, _ in @fields { not @would_refuse(name) } {
+    is_report_of(report, @failures)
+  }
 
+  claim if fails report {
+    identical(
+      without_skips(account(report.failures)),
+      without_skips(account(@failures)) + @unknown_among(@fields.entry_list()),
+    )
+  }
+
+  spec form = self
   Form { fields, unknown_fields, known, failures: found } = take self
   var failures = found
   if unknown_fields == :refuse {
     for name, _ in fields {
+      invariant identical(
+        account(failures),
+        account(form.failures)
+          + form.unknown_among(fields.entry_list()[..fields.size - _rest.size()]),
+      )
+
       if not known.has(name) {
         failures.push(Failure { path: [:field(name)], reason: :unknown_field })
       }
     }
   }
+
+  spec unknown = form.unknown_among(fields.entry_list())
+  prove identical(account(failures), account(form.failures) + unknown)
+  prove identical(without_skips(account(failures)), without_skips(account(form.failures)) + unknown)
+  prove if unknown.is_empty() { identical(failures, form.failures) }
 
   if not failures.is_empty() { fail Invalid<E>.of(failures) }
   Passed {}
@@ -122,6 +159,29 @@ spec fn field_failures<T, E: Owned>(
 ) -> Account<E> {
   value = fields.get(name) else return [([:field(name)], :missing)]
   failures_at<T, E>([:field(name)], value, validator)
+}
+
+// Says whether `finish` would report this field as unknown.
+spec fn Form.would_refuse(self, name: Str) -> Bool {
+  @unknown_fields == :refuse and not @known.has(name)
+}
+
+// Says whether this is the same form as before, failures aside, but with one more name that it
+// knows.
+spec fn Form.has_asked_for(self, name: Str, before: Form<E>) -> Bool {
+  identical(@fields, before.fields) and every other, _ in @fields {
+    @would_refuse(other) == (before.would_refuse(other) and other != name)
+  }
+}
+
+// A failure for each of these fields that's unknown, in their order.
+spec fn Form.unknown_among(self, entries: [MapEntry<Text, Value>]) -> Account<E> {
+  claim identical(without_skips(result), result)
+  claim result.is_empty() == every entry in entries { not @would_refuse(entry.key) }
+
+  last = entries.last() else return []
+  @unknown_among(entries[..entries.size - 1])
+    + if @would_refuse(last.key) { [([:field(last.key)], :unknown_field)] } else { [] }
 }
 
 // This is for the laws in proved.stet.
