@@ -88,7 +88,13 @@ pub fn Form.optional<E: Owned, T>(edit self, name: Str, validator: Validator<T, 
 }
 
 fn Form.reject<E: Owned, T>(edit self, take report: Invalid<E>) -> Field<T> {
-  distance = if report.failures[0].reason is :skipped(nearer) { nearer + 1 } else { 0 }
+  // A validator can make a skip of its own, with any distance. The farthest stays the farthest.
+  distance = if report.failures[0].reason is :skipped(nearer) {
+    nearer.saturating_add(1)
+  } else {
+    0
+  }
+
   @failures.append(report.failures)
   Field { value: none, distance }
 }

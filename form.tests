@@ -64,3 +64,15 @@ test "a validator may call itself, and paths lead all the way down" {
   expect complaints(source, tree)
     == ["size: odd", "children[1].size: is required", "children[1].children[0].size: odd"]
 }
+
+test "a skip that a validator makes itself can't crash its form" {
+  distance = each(Int.min_value(), Int.max_value())
+  lines = complaints(`{"a": 1}`, input => {
+    var form = input.record()
+    a = form.field<Int>("a", _ => fail Invalid<Problem>.new(:skipped(distance)))
+    form.rule(a, a, (_, _) => panic("was run"))
+    _ = form.finish()
+  })
+
+  expect lines.size == 1 and lines[0].ends_with("a check couldn't run")
+}

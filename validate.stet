@@ -6,6 +6,8 @@
 
 pub module
 
+must only panic explicitly
+
 part value, report, scalars, collections, form, rules, alternatives, together
 
 import json
