@@ -54,6 +54,7 @@ pub fn Form.field<E: Owned, T>(edit self, name: Str, validator: Validator<T, E>)
     account(@failures),
     account(old @failures) + field_failures<T, E>(@fields, name, validator),
   )
+  claim result.distance == distance_past<E>(field_failures<T, E>(@fields, name, validator))
   claim @has_asked_for(name, old self)
 
   if @unknown_fields == :refuse { @known.add(name) }
@@ -81,6 +82,13 @@ pub fn Form.optional<E: Owned, T>(edit self, name: Str, validator: Validator<T, 
     account(old @failures)
       + if result.has_passed() { [] } else { field_failures<T, E>(@fields, name, validator) },
   )
+  claim result.distance
+    == if result.has_passed() {
+      0
+    } else {
+      distance_past<E>(field_failures<T, E>(@fields, name, validator))
+    }
+
   claim @has_asked_for(name, old self)
 
   if not @fields.has(name) { return Field { value: some(none) } }
@@ -153,7 +161,7 @@ pub fn Field.has_passed(self) -> Bool { @value is not none }
 pub fn Passed.get<E: Owned, T>(self, take field: Field<T>) -> T fails Invalid<E> {
   claim succeeds == field.has_passed()
   claim if succeeds { identical(some(result), field.value) }
-  claim if fails report { report.is_skip() }
+  claim if fails report { report.says_only(:skipped(field.distance)) }
 
   (take field.value) else fail Invalid<E>.new(:skipped(field.distance))
 }
@@ -165,6 +173,11 @@ spec fn field_failures<T, E: Owned>(
 ) -> Account<E> {
   value = fields.get(name) else return [([:field(name)], :missing)]
   failures_at<T, E>([:field(name)], value, validator)
+}
+
+// A field that was skipped is one step further from the real failure than the skip that it holds.
+spec fn distance_past<E: Owned>(found: Account<E>) -> Int {
+  if found is [(_, :skipped(nearer)), ..] { min(nearer + 1, Int.max_value()) } else { 0 }
 }
 
 // Says whether `finish` would report this field as unknown.

@@ -37,6 +37,8 @@ pub fn Form.rule<E: Owned, A, B, T>(
       )
   }
 
+  claim result.distance == distance_past<E>(account(@failures)[(old @failures).size..])
+
   // The field that didn't pass may be another form's, so this one has to be kept from passing too.
   (some(a), some(b)) = (first.value, second.value)
     else return @reject<T>(Invalid<E>.new(:skipped(nearest_failure(first, second))))
@@ -73,6 +75,8 @@ pub fn Field.zip<T: Copy, U: Copy>(self, other: Field<U>) -> Field<(T, U)> {
     identical(some(a), @value) and identical(some(b), other.value)
   }
 
+  claim result.has_passed() or result.distance == nearest_failure(self, other)
+
   (some(a), some(b)) = (@value, other.value)
     else return Field { value: none, distance: nearest_failure(self, other) }
 
@@ -81,6 +85,12 @@ pub fn Field.zip<T: Copy, U: Copy>(self, other: Field<U>) -> Field<(T, U)> {
 
 // Returns the least distance of those of two fields that didn't pass.
 fn nearest_failure<A, B>(first: Field<A>, second: Field<B>) -> Int {
+  claim first.has_passed() or result <= first.distance
+  claim second.has_passed() or result <= second.distance
+  claim (first.has_passed() and second.has_passed())
+    or (not first.has_passed() and result == first.distance)
+    or (not second.has_passed() and result == second.distance)
+
   if first.has_passed() { return second.distance }
   if second.has_passed() { return first.distance }
   min(first.distance, second.distance)
