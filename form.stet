@@ -176,12 +176,12 @@ spec fn field_failures<T, E: Owned>(
 }
 
 // A field that was skipped is one step further from the real failure than the skip that it holds.
-spec fn distance_past<E: Owned>(found: Account<E>) -> Int {
+internal spec fn distance_past<E: Owned>(found: Account<E>) -> Int {
   if found is [(_, :skipped(nearer)), ..] { min(nearer + 1, Int.max_value()) } else { 0 }
 }
 
 // Says whether `finish` would report this field as unknown.
-spec fn Form.would_refuse(self, name: Str) -> Bool {
+internal spec fn Form.would_refuse(self, name: Str) -> Bool {
   @unknown_fields == :refuse and not @known.has(name)
 }
 
@@ -194,7 +194,7 @@ spec fn Form.has_asked_for(self, name: Str, before: Form<E>) -> Bool {
 }
 
 // A failure for each of these fields that's unknown, in their order.
-spec fn Form.unknown_among(self, entries: [MapEntry<Text, Value>]) -> Account<E> {
+internal spec fn Form.unknown_among(self, entries: [MapEntry<Text, Value>]) -> Account<E> {
   claim identical(without_skips(result), result)
   claim result.is_empty() == every entry in entries { not @would_refuse(entry.key) }
 
@@ -203,5 +203,11 @@ spec fn Form.unknown_among(self, entries: [MapEntry<Text, Value>]) -> Account<E>
     + if @would_refuse(last.key) { [([:field(last.key)], :unknown_field)] } else { [] }
 }
 
-// This is for the laws in proved.stet.
+// These let the laws in proved.stet and any_form.stet see what users can't.
 internal spec fn Form.found(self) -> List<Failure<E>> { @failures }
+
+internal spec fn Form.given(self) -> Map<Text, Value> { @fields }
+
+internal spec fn Field.state(self) -> (T?, Int) { (@value, @distance) }
+
+internal spec fn input_of<E: Owned>(value: Value) -> Input<E> { Input { value } }

@@ -152,24 +152,24 @@ Reason<E: Owned + Shown> is Shown {
 }
 
 // Says whether a report has just one failure, of the value itself and for this reason.
-spec fn Invalid.says_only(self, reason: Reason<E>) -> Bool {
+internal spec fn Invalid.says_only(self, reason: Reason<E>) -> Bool {
   @failures is [failure] and failure.path.is_empty() and identical(failure.reason, reason)
 }
 
 // Claims speak of failures as pairs of a path and a reason, since a proof can't lengthen the path
 // in a Failure without showing that it fits in memory.
-type Account<E> = List<(List<Step>, Reason<E>)>
+internal type Account<E> = List<(List<Step>, Reason<E>)>
 
-spec fn account<E: Owned>(failures: [Failure<E>]) -> Account<E> {
+internal spec fn account<E: Owned>(failures: [Failure<E>]) -> Account<E> {
   failures.map(failure => (failure.path, failure.reason))
 }
 
-spec fn account_under<E: Owned>(start: [Step], failures: [Failure<E>]) -> Account<E> {
+internal spec fn account_under<E: Owned>(start: [Step], failures: [Failure<E>]) -> Account<E> {
   failures.map(failure => (start + failure.path, failure.reason))
 }
 
 // This isn't a `filter`, which only takes paths that fit in memory.
-spec fn without_skips<E: Owned>(found: Account<E>) -> Account<E> {
+internal spec fn without_skips<E: Owned>(found: Account<E>) -> Account<E> {
   found.flat_map(entry => if entry.1 is :skipped(_) { [] } else { [entry] })
 }
 

@@ -1,0 +1,308 @@
+// A form of any number of fields and rules, made in any order, and what it should come to. This
+// file is only here for its proofs, and the package's users can't import it.
+import ./validate { Account, Field, Form, Input, Invalid, Step, UnknownFields, Value }
+import ./validate { account, without_skips }
+
+// These stand for any error and any value of a user's.
+pub data Problem { code: Int }
+pub data Item { code: Int }
+
+// One line of a form. Checks are known by their numbers, and a rule needs two with lower ones.
+pub type Check =
+  | field(Text)
+  | optional(Text)
+  | rule(first: Size, second: Size, at: Text?)
+  // A field from further out, which may or may not have passed.
+  | outer(Field<Item?>)
+
+// The user's code for each check, by its number.
+pub type Validators = fn(Size, Input<Problem>) -> Item fails Invalid<Problem> | Problem
+pub type Tests = fn(Size, Item?, Item?) -> Item? fails Invalid<Problem> | Problem
+
+type Given = Map<Text, Value>
+type Fields = Map<Size, Field<Item?>>
+
+// Makes the checks in the given order, and returns their fields if the form passes.
+pub fn check_form(
+  input: Input<Problem>,
+  unknown_fields: UnknownFields,
+  checks: [Check],
+  order: [Size],
+  validators: Validators,
+  tests: Tests,
+) -> Fields fails Invalid<Problem> {
+  proved require can_be_written(checks, order)
+
+  claim never panics
+
+  // The form passes exactly if each of its checks does, and it has no field to refuse.
+  claim succeeds
+    == (input.value is :record(given)
+      and (every number in order {
+        checks[number] is :outer(_)
+          or outcome(given, checks, number, validators, tests).value is not none
+      })
+      and (unknown_fields == :ignore
+        or every name, _ in given { is_asked_for(name, checks, order) }))
+
+  // Each field has the value of its own check.
+  claim if succeeds and input.value is :record(given) {
+    every number in order {
+      result.get(number) is some(field)
+        and is_field(field, outcome(given, checks, number, validators, tests))
+    }
+  }
+
+  // Skips aside, the report is each check's failures in turn, and then the unknown fields.
+  claim if fails report and input.value is :record(given) {
+    identical(
+      without_skips<Problem>(account<Problem>(report.failures)),
+      without_skips<Problem>(found_by(given, checks, order, validators, tests))
+        + unknown(given.entry_list(), unknown_fields, checks, order),
+    )
+  }
+
+  (form, fields) = make_checks(input, unknown_fields, checks, order, validators, tests)
+  proof refuses_the_unknown(form, form.given().entry_list(), unknown_fields, checks, order)
+  _ = form.finish()
+  fields
+}
+
+pub fn make_checks(
+  input: Input<Problem>,
+  unknown_fields: UnknownFields,
+  checks: [Check],
+  order: [Size],
+  validators: Validators,
+  tests: Tests,
+) -> (Form<Problem>, Fields) fails Invalid<Problem> {
+  proved require can_be_written(checks, order)
+
+  claim succeeds == (input.value is :record(_))
+  claim if fails report { report.says_only(:expected(:record)) }
+  claim if succeeds and input.value is :record(given) {
+    identical(result.0.given(), given)
+      and identical(
+        account<Problem>(result.0.found()),
+        found_by(given, checks, order, validators, tests),
+      )
+      and (every name, _ in given {
+        result.0.would_refuse(name)
+          == (unknown_fields == :refuse and not is_asked_for(name, checks, order))
+      })
+      and every number in order {
+        result.1.get(number) is some(field)
+          and is_field(field, outcome(given, checks, number, validators, tests))
+      }
+  }
+
+  var form = input.record(unknown_fields), fields = Fields()
+  spec given = form.given()
+  for turn, number in order {
+    invariant identical(form.given(), given)
+    invariant identical(
+      account<Problem>(form.found()),
+      found_by(given, checks, order[..turn], validators, tests),
+    )
+    invariant every name, _ in given {
+      form.would_refuse(name)
+        == (unknown_fields == :refuse and not is_asked_for(name, checks, order[..turn]))
+    }
+
+    invariant every earlier in order[..turn] {
+      fields.get(earlier) is some(field)
+        and is_field(field, outcome(given, checks, earlier, validators, tests))
+    }
+
+    field = make_check(edit form, checks, number, fields, validators, tests)
+    fields[number] = field
+  }
+
+  (form, fields)
+}
+
+fn make_check(
+  edit form: Form<Problem>,
+  checks: [Check],
+  number: Size,
+  fields: Fields,
+  validators: Validators,
+  tests: Tests,
+) -> Field<Item?> {
+  spec given = (old form).given()
+  spec expected = outcome(given, checks, number, validators, tests)
+
+  proved require number < checks.size
+  proved require if checks[number] is :rule(first, second, _) {
+    every needed in [first, second] {
+      needed < number
+        and fields.get(needed) is some(field)
+        and is_field(field, outcome(form.given(), checks, needed, validators, tests))
+    }
+  }
+
+  claim is_field(result, expected)
+  claim identical(
+    account<Problem>(form.found()),
+    account<Problem>((old form).found()) + expected.found,
+  )
+  claim identical(form.given(), given)
+  claim every name, _ in given {
+    form.would_refuse(name)
+      == ((old form).would_refuse(name) and not asks_for(checks[number], name))
+  }
+
+  match checks[number] {
+    :field(name) => form.field<Item?>(name, input => some(validators(number, input)))
+    :optional(name) => form.optional<Item>(name, input => validators(number, input))
+    :rule(first, second, at) =>
+      form.rule(fields[first], fields[second], (a, b) => tests(number, a, b), at)
+    :outer(field) => field
+  }
+}
+
+// Says whether each rule in this order comes after the checks that it needs.
+pub spec fn can_be_written(checks: [Check], order: [Size]) -> Bool {
+  every turn, number in order {
+    number < checks.size
+      and if checks[number] is :rule(first, second, _) {
+        first < number
+          and second < number
+          and order[..turn].has(first)
+          and order[..turn].has(second)
+      }
+  }
+}
+
+// What a check comes to: its value if it passed, and otherwise what it found.
+pub spec data Outcome { value: Item??, distance: Int, found: Account<Problem> }
+
+// This goes by the input and the checks that are needed. It knows of no order, and no other check.
+pub spec fn outcome(
+  given: Given,
+  checks: [Check],
+  number: Size,
+  validators: Validators,
+  tests: Tests,
+) -> Outcome {
+  opaque
+
+  decreases number
+  claim Int.min_value() <= result.distance <= Int.max_value()
+  claim result.found.is_empty()
+    == (result.value is not none or checks.get(number) is some(:outer(_)))
+
+  match checks.get(number) {
+    some(:field(name)) => field_outcome(given, name, number, validators)
+    some(:optional(name)) => if given.get(name) is none | some(:null) {
+      passed(none)
+    } else {
+      field_outcome(given, name, number, validators)
+    }
+    some(:rule(first, second, at)) if first < number and second < number => rule_outcome(
+      outcome(given, checks, first, validators, tests),
+      outcome(given, checks, second, validators, tests),
+      at,
+      number,
+      tests,
+    )
+    some(:outer(field)) => Outcome { value: field.state().0, distance: field.state().1, found: [] }
+    else => passed(none)  // No such check can be written.
+  }
+}
+
+spec fn field_outcome(given: Given, name: Str, number: Size, validators: Validators) -> Outcome {
+  value = given.get(name) else return failed([([:field(name)], :missing)])
+  outcome_of([:field(name)], () => some(validators(number, validate.input_of<Problem>(value))))
+}
+
+spec fn rule_outcome(
+  first: Outcome,
+  second: Outcome,
+  at: Text?,
+  number: Size,
+  tests: Tests,
+) -> Outcome {
+  match (first.value, second.value) {
+    (some(a), some(b)) =>
+      outcome_of(if at is some(name) { [:field(name)] } else { [] }, () => tests(number, a, b))
+    (some(_), none) => skipped(second.distance)
+    (none, some(_)) => skipped(first.distance)
+    (none, none) => skipped(min(first.distance, second.distance))
+  }
+}
+
+// What comes of running the user's code at the end of a path.
+spec fn outcome_of(path: [Step], code: fn() -> Item? fails Invalid<Problem> | Problem) -> Outcome {
+  passed(code()) catch failure {
+    match failure {
+      Invalid(report) => failed(validate.account_under<Problem>(path, report.failures))
+      Problem(problem) => failed([(path, :custom(problem))])
+    }
+  }
+}
+
+spec fn passed(value: Item?) -> Outcome { Outcome { value: some(value), distance: 0, found: [] } }
+
+spec fn failed(found: Account<Problem>) -> Outcome {
+  Outcome { value: none, distance: validate.distance_past<Problem>(found), found }
+}
+
+spec fn skipped(distance: Int) -> Outcome { failed([([], :skipped(distance))]) }
+
+pub spec fn is_field(field: Field<Item?>, outcome: Outcome) -> Bool {
+  identical(field.state(), (outcome.value, outcome.distance))
+}
+
+// What each check finds, in turn.
+pub spec fn found_by(
+  given: Given,
+  checks: [Check],
+  order: [Size],
+  validators: Validators,
+  tests: Tests,
+) -> Account<Problem> {
+  claim result.is_empty() == every number in order {
+    outcome(given, checks, number, validators, tests).found.is_empty()
+  }
+
+  last = order.last() else return []
+  found_by(given, checks, order[..order.size - 1], validators, tests)
+    + outcome(given, checks, last, validators, tests).found
+}
+
+spec fn asks_for(check: Check, name: Str) -> Bool {
+  check is :field(asked) | :optional(asked) and asked == name
+}
+
+pub spec fn is_asked_for(name: Str, checks: [Check], order: [Size]) -> Bool {
+  any number in order { checks.get(number) is some(check) and asks_for(check, name) }
+}
+
+// A failure for each field that no check asks for, in the input's order, if those are refused.
+pub spec fn unknown(
+  entries: [MapEntry<Text, Value>],
+  unknown_fields: UnknownFields,
+  checks: [Check],
+  order: [Size],
+) -> Account<Problem> {
+  last = entries.last() else return []
+  is_refused = unknown_fields == :refuse and not is_asked_for(last.key, checks, order)
+  unknown(entries[..entries.size - 1], unknown_fields, checks, order)
+    + if is_refused { [([:field(last.key)], :unknown_field)] } else { [] }
+}
+
+proof fn refuses_the_unknown(
+  form: Form<Problem>,
+  entries: [MapEntry<Text, Value>],
+  unknown_fields: UnknownFields,
+  checks: [Check],
+  order: [Size],
+) {
+  require every entry in entries {
+    form.would_refuse(entry.key)
+      == (unknown_fields == :refuse and not is_asked_for(entry.key, checks, order))
+  }
+
+  claim identical(form.unknown_among(entries), unknown(entries, unknown_fields, checks, order))
+}
