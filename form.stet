@@ -203,7 +203,7 @@ internal spec fn Form.unknown_among(self, entries: [MapEntry<Text, Value>]) -> A
     + if @would_refuse(last.key) { [([:field(last.key)], :unknown_field)] } else { [] }
 }
 
-// These let the laws in proved.stet and any_form.stet see what users can't.
+// These let the laws in any_form.stet and any_order.stet see what users can't.
 internal spec fn Form.found(self) -> List<Failure<E>> { @failures }
 
 internal spec fn Form.given(self) -> Map<Text, Value> { @fields }

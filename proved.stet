@@ -1,132 +1,23 @@
 // Laws about a whole form, from its start to its finish. This file is only here for its proofs, and
 // the package's users can't import it.
-import ./any_form
-import ./validate { Field, Form, Input, Invalid, Validator, Value }
+import ./any_order
+import ./validate { Field, Input, Invalid, Validator, Value }
 
 pub data Problem { code: Int }
 
 type Check = Validator<Int, Problem>
 type Rule = fn(Int, Int) fails Invalid<Problem> | Problem
 
-// A form that's ready to finish, and its three fields.
-type Checked = (Form<Problem>, Field<Int>, Field<Int>, Field<Int>)
-
 // A form of three fields, with a rule on two of them.
-fn check_in_order(input: Input<Problem>, a: Check, b: Check, c: Check, rule: Rule) -> Checked
+fn three_fields(input: Input<Problem>, a: Check, b: Check, c: Check, rule: Rule) -> (Int, Int, Int)
     fails Invalid<Problem> {
-  claim if succeeds {
-    identical(
-      result.0.found(),
-      field_alone(input, "a", a).found()
-        + field_alone(input, "b", b).found()
-        + rule_alone(input, result.1, result.2, rule).found()
-        + field_alone(input, "c", c).found(),
-    )
-  }
-
   var form = input.record()
   first = form.field("a", a)
   second = form.field("b", b)
   form.rule(first, second, rule)
   third = form.field("c", c)
-  (form, first, second, third)
-}
-
-fn check_reordered(input: Input<Problem>, a: Check, b: Check, c: Check, rule: Rule) -> Checked
-    fails Invalid<Problem> {
-  claim if succeeds {
-    identical(
-      result.0.found(),
-      field_alone(input, "c", c).found()
-        + field_alone(input, "b", b).found()
-        + field_alone(input, "a", a).found()
-        + rule_alone(input, result.1, result.2, rule).found(),
-    )
-  }
-
-  var form = input.record()
-  third = form.field("c", c)
-  second = form.field("b", b)
-  first = form.field("a", a)
-  form.rule(first, second, rule)
-  (form, first, second, third)
-}
-
-fn finish(take checked: Checked) -> (Int, Int, Int) fails Invalid<Problem> {
-  (form, first, second, third) = take checked
   passed = form.finish()
   (passed.get(first), passed.get(second), passed.get(third))
-}
-
-fn in_order(input: Input<Problem>, a: Check, b: Check, c: Check, rule: Rule) -> (Int, Int, Int)
-    fails Invalid<Problem> {
-  finish(check_in_order(input, a, b, c, rule))
-}
-
-fn reordered(input: Input<Problem>, a: Check, b: Check, c: Check, rule: Rule) -> (Int, Int, Int)
-    fails Invalid<Problem> {
-  finish(check_reordered(input, a, b, c, rule))
-}
-
-pub proof fn order_changes_nothing_else(
-  input: Input<Problem>,
-  a: Check,
-  b: Check,
-  c: Check,
-  rule: Rule,
-) {
-  // Neither passes where the other fails. Put this way, it allows for running out of memory.
-  claim if in_order(input, a, b, c, rule) returns _ and reordered(input, a, b, c, rule) fails _ {
-    false
-  }
-
-  claim if reordered(input, a, b, c, rule) returns _ and in_order(input, a, b, c, rule) fails _ {
-    false
-  }
-
-  claim if in_order(input, a, b, c, rule) returns one
-      and reordered(input, a, b, c, rule) returns other {
-    one == other
-  }
-
-  claim if in_order(input, a, b, c, rule) fails one
-      and reordered(input, a, b, c, rule) fails other {
-    is_permutation(one.failures, other.failures)
-  }
-
-  // Each check finds the same as it would in a form of its own, wherever it comes.
-  if in_order(input, a, b, c, rule) fails one
-      and reordered(input, a, b, c, rule) fails other
-      and check_in_order(input, a, b, c, rule) returns (forward, first, second, _)
-      and check_reordered(input, a, b, c, rule) returns (backward, same_first, same_second, _) {
-    of_a = field_alone(input, "a", a).found()
-    of_b = field_alone(input, "b", b).found()
-    of_c = field_alone(input, "c", c).found()
-    of_rule = rule_alone(input, first, second, rule).found()
-    prove identical(first, same_first) and identical(second, same_second)
-    prove identical(forward.found(), of_a + of_b + of_rule + of_c)
-    prove identical(backward.found(), of_c + of_b + of_a + of_rule)
-    prove is_permutation(forward.found(), backward.found())
-    validate.reports_agree<Problem>(one, other, forward.found(), backward.found())
-  }
-}
-
-fn field_alone(input: Input<Problem>, name: Str, check: Check) -> Form<Problem>
-    fails Invalid<Problem> {
-  var form = input.record()
-  _ = form.field(name, check)
-  form
-}
-
-fn rule_alone(
-  input: Input<Problem>,
-  first: Field<Int>,
-  second: Field<Int>,
-  rule: Rule,
-) -> Form<Problem> fails Invalid<Problem> {
-  var form = input.record()
-  form.rule(first, second, rule)
-  form
 }
 
 pub proof fn nothing_unchecked_gets_out(
@@ -136,7 +27,7 @@ pub proof fn nothing_unchecked_gets_out(
   c: Check,
   rule: Rule,
 ) {
-  claim if in_order(input, a, b, c, rule) returns (x, y, z) {
+  claim if three_fields(input, a, b, c, rule) returns (x, y, z) {
     input.value is :record(fields)
       and fields.has("a")
       and fields.has("b")

@@ -173,12 +173,12 @@ internal spec fn without_skips<E: Owned>(found: Account<E>) -> Account<E> {
   found.flat_map(entry => if entry.1 is :skipped(_) { [] } else { [entry] })
 }
 
-spec fn real_failures<E: Owned>(failures: [Failure<E>]) -> List<Failure<E>> {
+internal spec fn real_failures<E: Owned>(failures: [Failure<E>]) -> List<Failure<E>> {
   failures.filter(failure => not failure.is_skip())
 }
 
 // A report has all the real failures that were found, in order, or else the skip that ranks first.
-spec fn is_report_of<E: Owned>(report: Invalid<E>, found: [Failure<E>]) -> Bool {
+internal spec fn is_report_of<E: Owned>(report: Invalid<E>, found: [Failure<E>]) -> Bool {
   opaque
   if real_failures(found).is_empty() {
     report.is_skip()
@@ -206,7 +206,7 @@ internal proof fn reports_agree<E: Owned>(
   permutation_has_same_items(a, b)
 }
 
-proof fn account_of_real_failures<E: Owned>(failures: [Failure<E>]) {
+internal proof fn account_of_real_failures<E: Owned>(failures: [Failure<E>]) {
   claim identical(without_skips(account(failures)), account(real_failures(failures)))
 
   if not failures.is_empty() { account_of_real_failures<E>(failures[..failures.size - 1]) }

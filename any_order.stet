@@ -1,0 +1,167 @@
+// The law that reordering a form's checks changes only the order of its failures. This file is only
+// here for its proofs, and the package's users can't import it.
+import ./any_form { Check, Problem, Tests, Validators, check_form, found_by, make_checks, outcome }
+import ./validate { Account, Failure, Form, Input, Invalid, UnknownFields, Value }
+import ./validate { account, real_failures, without_skips }
+
+// The two orders can be swapped, so what this says of one holds for the other too.
+pub proof fn order_changes_nothing_else(
+  input: Input<Problem>,
+  unknown_fields: UnknownFields,
+  checks: [Check],
+  one: [Size],
+  other: [Size],
+  validators: Validators,
+  tests: Tests,
+) {
+  require any_form.can_be_written(checks, one), any_form.can_be_written(checks, other)
+  require is_permutation(one, other)
+
+  // Neither passes where the other fails. Put this way, it allows for running out of memory.
+  claim if check_form(input, unknown_fields, checks, one, validators, tests) returns _
+      and check_form(input, unknown_fields, checks, other, validators, tests) fails _ {
+    false
+  }
+
+  claim if check_form(input, unknown_fields, checks, one, validators, tests) returns a
+      and check_form(input, unknown_fields, checks, other, validators, tests) returns b {
+    every number in one { identical(a[number], b[number]) }
+  }
+
+  claim if check_form(input, unknown_fields, checks, one, validators, tests) fails a
+      and check_form(input, unknown_fields, checks, other, validators, tests) fails b {
+    is_permutation(a.failures, b.failures)
+  }
+
+  permutation_has_same_items(one, other)
+  if input.value is :record(given)
+      and check_form(input, unknown_fields, checks, one, validators, tests) fails a
+      and check_form(input, unknown_fields, checks, other, validators, tests) fails b
+      and make_checks(input, unknown_fields, checks, one, validators, tests) returns (first, _)
+      and make_checks(input, unknown_fields, checks, other, validators, tests) returns (second, _) {
+    same_findings(first.found(), second.found(), given, checks, one, other, validators, tests)
+    prove every name, _ in given { first.would_refuse(name) == second.would_refuse(name) }
+    finishes_agree(first, second, a, b)
+  }
+}
+
+// What `finish` claims of its report.
+spec fn is_finished_with(form: Form<Problem>, report: Invalid<Problem>) -> Bool {
+  unknown = form.unknown_among(form.given().entry_list())
+  if unknown.is_empty() { return validate.is_report_of<Problem>(report, form.found()) }
+  identical(real_account(report.failures), real_account(form.found()) + unknown)
+}
+
+spec fn real_account(failures: [Failure<Problem>]) -> Account<Problem> {
+  without_skips<Problem>(account<Problem>(failures))
+}
+
+// Forms that found the same, in whatever order, report the same.
+proof fn finishes_agree(
+  first: Form<Problem>,
+  second: Form<Problem>,
+  a: Invalid<Problem>,
+  b: Invalid<Problem>,
+) {
+  require identical(first.given(), second.given()), is_permutation(first.found(), second.found())
+  require every name, _ in first.given() { first.would_refuse(name) == second.would_refuse(name) }
+  require is_finished_with(first, a), is_finished_with(second, b)
+  claim is_permutation(a.failures, b.failures)
+
+  entries = first.given().entry_list()
+  same_unknown(first, second, entries)
+  unknown = first.unknown_among(entries)
+  if unknown.is_empty() {
+    validate.reports_agree<Problem>(a, b, first.found(), second.found())
+  } else {
+    prove every failure in a.failures + b.failures {
+      a.failures.count_of(failure) == b.failures.count_of(failure)
+    } by {
+      times_reported(a, first.found(), unknown, failure)
+      times_reported(b, second.found(), unknown, failure)
+      permutation_count_of(first.found(), second.found(), failure)
+    }
+  }
+}
+
+// An unknown field is a real failure, so a report that has one has no skip.
+proof fn times_reported(
+  report: Invalid<Problem>,
+  found: [Failure<Problem>],
+  unknown: Account<Problem>,
+  failure: Failure<Problem>,
+) {
+  require not unknown.is_empty(),
+    identical(real_account(report.failures), real_account(found) + unknown)
+  claim report.failures.count_of(failure)
+    == times(unknown, failure)
+      + if failure.reason is :skipped(_) { 0 } else { found.count_of(failure) }
+
+  validate.account_of_real_failures<Problem>(report.failures)
+  validate.account_of_real_failures<Problem>(found)
+  prove identical(real_failures<Problem>(report.failures), report.failures)
+  times_in_account(report.failures, failure)
+  times_in_account(real_failures<Problem>(found), failure)
+}
+
+proof fn same_unknown(
+  first: Form<Problem>,
+  second: Form<Problem>,
+  entries: [MapEntry<Text, Value>],
+) {
+  require every entry in entries {
+    first.would_refuse(entry.key) == second.would_refuse(entry.key)
+  }
+
+  claim identical(first.unknown_among(entries), second.unknown_among(entries))
+}
+
+// Each failure is found as often as the checks find it in all, and a sum doesn't depend on its
+// order.
+proof fn same_findings(
+  a: [Failure<Problem>],
+  b: [Failure<Problem>],
+  given: Map<Text, Value>,
+  checks: [Check],
+  one: [Size],
+  other: [Size],
+  validators: Validators,
+  tests: Tests,
+) {
+  require is_permutation(one, other)
+  require identical(account<Problem>(a), found_by(given, checks, one, validators, tests))
+  require identical(account<Problem>(b), found_by(given, checks, other, validators, tests))
+  claim is_permutation(a, b)
+
+  prove every failure in a + b { a.count_of(failure) == b.count_of(failure) } by {
+    times_in_account(a, failure)
+    times_in_account(b, failure)
+    times_found(given, checks, one, validators, tests, failure)
+    times_found(given, checks, other, validators, tests, failure)
+    permutation_sum(
+      one,
+      other,
+      number => times(outcome(given, checks, number, validators, tests).found, failure),
+    )
+  }
+}
+
+spec fn times(found: Account<Problem>, failure: Failure<Problem>) -> Int {
+  found.count(entry => identical(entry, (failure.path, failure.reason)))
+}
+
+proof fn times_found(
+  given: Map<Text, Value>,
+  checks: [Check],
+  order: [Size],
+  validators: Validators,
+  tests: Tests,
+  failure: Failure<Problem>,
+) {
+  claim times(found_by(given, checks, order, validators, tests), failure)
+    == order.sum(number => times(outcome(given, checks, number, validators, tests).found, failure))
+}
+
+proof fn times_in_account(failures: [Failure<Problem>], failure: Failure<Problem>) {
+  claim times(account<Problem>(failures), failure) == failures.count_of(failure)
+}
