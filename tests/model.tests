@@ -14,97 +14,135 @@ type Shape =
   | dictionary(Shape)
   | either(Shape, Shape)
   | both(Shape, Shape)
-  | record(members: List<Member>, rules: List<Rule>, is_strict: Bool)
+  | record(checks: List<Check>, is_strict: Bool)
   // A record of two fields. Everything inside the body may need the head.
   | headed(head: Shape, body: Shape)
   // A record whose value is a field further out, which it gets with no rule.
   | borrowed(outer: u8)
 
+type Check = member(Member) | rule(Rule)
+
 data Member { name: Name, shape: Shape, is_optional: Bool }
 
-// Two members have to be equal. The numbers pick them, counting round. One that reaches out picks
-// its first from the fields further out.
-data Rule { first: u8, second: u8, reaches_out: Bool, at: Name? }
+// The first two fields have to be equal. The rule's value is the third, if there's one to zip with,
+// and otherwise the first. The numbers pick from the record's earlier checks, counting round. A
+// rule that reaches out picks its first from the fields further out.
+data Rule { first: u8, second: u8, third: u8?, reaches_out: Bool, at: Name? }
+
+type Need = own(Int) | outer(u8)
+
+// Returns what a check needs if it's written at this position. At the top, it can only reach out.
+fn Check.needs(self, position: Int) -> List<Need> {
+  :rule(rule) = self else return []
+  var numbers: List<u8> = [rule.first, rule.second], needs = List<Need>()
+  if rule.third is some(third) { numbers.push(third) }
+  for number in numbers {
+    is_outer = position == 0 or (rule.reaches_out and needs.is_empty())
+    needs.push(if is_outer { :outer(number) } else { :own(Int(number) % position) })
+  }
+
+  needs
+}
+
+// The order in which independent checks are made.
+type Order = written | backward | shuffled(seed: u64)
 
 // What became of a field that lies outside the value being validated.
 type Outside = passed | failed | skipped
 
 const max_items = 2
 
-// Runs a shape through the package. A backward one makes independent checks in reverse order.
-fn validated(
-  input: Input<Problem>,
-  shape: Shape,
-  outer: [Field<Value?>],
-  is_backward: Bool,
-) -> Value fails Invalid<Problem> | Problem {
+// Runs a shape through the package.
+fn validated(input: Input<Problem>, shape: Shape, outer: [Field<Value?>], order: Order) -> Value
+    fails Invalid<Problem> | Problem {
   match shape {
     :even => if input.int() % 2 == 0 { input.value } else { fail Problem.odd }
-    :optional(inner) =>
-      input.optional(part => validated(part, inner, outer, is_backward)) else :null
-    :list(inner) =>
-      :list(input.list(part => validated(part, inner, outer, is_backward), max: max_items))
+    :optional(inner) => input.optional(part => validated(part, inner, outer, order)) else :null
+    :list(inner) => :list(input.list(part => validated(part, inner, outer, order), max: max_items))
     :dictionary(inner) =>
-      :record(input.dictionary(part => validated(part, inner, outer, is_backward), max: max_items))
+      :record(input.dictionary(part => validated(part, inner, outer, order), max: max_items))
     :either(first, second) => input.either(
-      same => validated(same, first, outer, is_backward),
-      same => validated(same, second, outer, is_backward),
+      same => validated(same, first, outer, order),
+      same => validated(same, second, outer, order),
     )
     :both(first, second) => {
-      sides = in_turn([first, second], is_backward)
+      turns = in_turn([[], []], order)
+      sides = turns.map(turn => if turn == 0 { copy first } else { copy second })
       (a, b) = input.both(
-        same => validated(same, sides[0], outer, is_backward),
-        same => validated(same, sides[1], outer, is_backward),
+        same => validated(same, sides[0], outer, order),
+        same => validated(same, sides[1], outer, order),
       )
-      :list(in_turn([a, b], is_backward))
+      :list(if turns[0] == 0 { [a, b] } else { [b, a] })
     }
-    :record(members, rules, is_strict) => {
-      var form = input.record(if is_strict { :refuse } else { :ignore })
-      var fields = List<Field<Value?>>()
-      for member in in_turn(members, is_backward) {
-        fields.push(
-          if member.is_optional {
-            form.optional(
-              member.name.name,
-              part => validated(part, member.shape, outer, is_backward),
-            )
-          } else {
-            form.field(
-              member.name.name,
-              part => some(validated(part, member.shape, outer, is_backward)),
-            )
-          }
-        )
-      }
-
-      if is_backward { fields.reverse() }
-      for rule in in_turn(rules, is_backward) {
-        if fields.is_empty() { break }
-        form.rule(
-          if rule.reaches_out { picked(outer, rule.first) } else { picked(fields, rule.first) },
-          picked(fields, rule.second),
-          at: rule.at?.name,
-          (a, b) => {
-            if a != b { fail Problem.unequal }
-          },
-        )
-      }
-
-      passed = form.finish()
-      :list(fields.map(field => passed.get(field) else :null))
-    }
+    :record(checks, is_strict) => validated_record(input, checks, is_strict, outer, order)
     :headed(head_shape, body_shape) => {
       var form = input.record()
-      head = form.field("head", part => some(validated(part, head_shape, outer, is_backward)))
-      body = form.field("body", part => validated(part, body_shape, [head] + outer, is_backward))
+      head = form.field("head", part => some(validated(part, head_shape, outer, order)))
+      body = form.field("body", part => validated(part, body_shape, [head] + outer, order))
       form.finish().get(body)
     }
     :borrowed(number) => input.record().finish().get(picked(outer, number)) else :null
   }
 }
 
-fn in_turn<T: Copy>(checks: [T], is_backward: Bool) -> List<T> {
-  if is_backward { checks.reversed() } else { checks }
+fn validated_record(
+  input: Input<Problem>,
+  checks: [Check],
+  is_strict: Bool,
+  outer: [Field<Value?>],
+  order: Order,
+) -> Value fails Invalid<Problem> | Problem {
+  needs = List.filled_by(checks.size, position => checks[position].needs(position))
+  var form = input.record(if is_strict { :refuse } else { :ignore })
+  var fields = Map<Int, Field<Value?>>()
+  for position in in_turn(needs, order) {
+    needed = needs[position].map(need => match need {
+      :own(earlier) => copy fields[earlier]
+      :outer(number) => picked(outer, number)
+    })
+
+    fields[position] = match checks[position] {
+      :member(Member { name, shape, is_optional: true }) =>
+        form.optional(name.name, part => validated(part, shape, outer, order))
+      :member(Member { name, shape, is_optional: false }) =>
+        form.field(name.name, part => some(validated(part, shape, outer, order)))
+      :rule(rule) if needed.size == 2 =>
+        form.rule(needed[0], needed[1], at: rule.at?.name, (a, b) => if_equal(a, b, a))
+      :rule(rule) => form.rule(
+        needed[0].zip(needed[2]),
+        needed[1],
+        at: rule.at?.name,
+        ((a, c), b) => if_equal(a, b, c),
+      )
+    }
+  }
+
+  passed = form.finish()
+  :list(List.filled_by(checks.size, position => passed.get(fields[position]) else :null))
+}
+
+fn if_equal(a: Value?, b: Value?, made: Value?) -> Value? {
+  if a != b { fail Problem.unequal }
+  made
+}
+
+// Returns the positions of some checks in an order in which each comes after those that it needs.
+fn in_turn(needs: [List<Need>], order: Order) -> List<Int> {
+  var turns = List<Int>(), rng = random.new(if order is :shuffled(seed) { seed } else { 0 })
+  for _ in needs {
+    ready = List.filled_by(needs.size, position => position).filter(position => {
+      not turns.has(position)
+        and needs[position].all(need => need is not :own(earlier) or turns.has(earlier))
+    })
+
+    turns.push(match order {
+      :written => ready[0]
+      :backward => ready[ready.size - 1]
+      :shuffled(_) => ready[rng.below(ready.size)]
+    })
+  }
+
+  turns
 }
 
 fn picked<T: Copy>(items: [T], number: u8) -> T { items[Int(number) % items.size] }
@@ -158,8 +196,8 @@ fn model(value: Value, shape: Shape, outer: [Known], path: [Step], edit found: F
 
       Value.record(kept)
     }
-    (:record(members, rules, is_strict), :record(given)) =>
-      model_record(given, members, rules, is_strict, outer, path, edit found)
+    (:record(checks, is_strict), :record(given)) =>
+      model_record(given, checks, is_strict, outer, path, edit found)
     (:headed(head_shape, body_shape), :record(given)) => {
       head = model_field(given, "head", head_shape, outer, path, edit found)
       model_field(given, "body", body_shape, [head] + outer, path, edit found).outcome else none
@@ -193,42 +231,52 @@ fn model(value: Value, shape: Shape, outer: [Known], path: [Step], edit found: F
 
 fn model_record(
   given: Map<Text, Value>,
-  members: [Member],
-  rules: [Rule],
+  checks: [Check],
   is_strict: Bool,
   outer: [Known],
   path: [Step],
   edit found: Found,
 ) -> Value {
   var own = List<Known>()
-  for member in members {
-    if member.is_optional and given.get(member.name.name) is none | some(:null) {
-      own.push(Known { outcome: some(none) })
-    } else {
-      own.push(model_field(given, member.name.name, member.shape, outer, path, edit found))
-    }
-  }
+  for position, check in checks {
+    needed = check.needs(position).map(need => match need {
+      :own(earlier) => copy own[earlier]
+      :outer(number) => picked(outer, number)
+    })
 
-  for rule in rules {
-    if members.is_empty() { break }
-    first = if rule.reaches_out { picked(outer, rule.first) } else { picked(own, rule.first) }
-    second = picked(own, rule.second)
-    if first.outcome is none or second.outcome is none {
-      skip([first, second], path, edit found)
-    } else if first.outcome != second.outcome {
-      found.failures.push(
-        (if rule.at is some(at) { path + [:field(at.name)] } else { path }, :custom(:unequal))
-      )
-    }
+    own.push(match check {
+      :member(member)
+        if member.is_optional and given.get(member.name.name) is none | some(:null) => Known {
+          outcome: some(none),
+        }
+      :member(member) => model_field(given, member.name.name, member.shape, outer, path, edit found)
+      :rule(rule) => model_rule(needed, rule.at, path, edit found)
+    })
   }
 
   for name, _ in given {
-    if is_strict and not members.any(member => member.name.name == name) {
+    if is_strict
+        and not checks.any(check => check is :member(member) and member.name.name == name) {
       found.failures.push((path + [:field(name)], :unknown_field))
     }
   }
 
   :list(own.filter_map(field => field.outcome.map(value => value else Value.null)))
+}
+
+fn model_rule(needed: [Known], at: Name?, path: [Step], edit found: Found) -> Known {
+  if needed.any(field => field.outcome is none) {
+    skip(needed, path, edit found)
+    return Known { outcome: none }
+  }
+
+  if needed[0].outcome != needed[1].outcome {
+    here: List<Step> = if at is some(name) { path + [:field(name.name)] } else { path }
+    _ = refused(here, :custom(:unequal), edit found)
+    return Known { outcome: none }
+  }
+
+  Known { outcome: needed[if needed.size == 3 { 2 } else { 0 }].outcome }
 }
 
 fn model_field(
@@ -274,10 +322,11 @@ fn input_for(shape: Shape, edit rng: random.Rng) -> Value {
     )
     :either(first, second) | :both(first, second) =>
       input_for(if rng.below(2) == 0 { first } else { second }, edit rng)
-    :record(members, ..) => {
+    :record(checks, _) => {
       var fields = Map<Text, Value>()
       if rng.below(4) == 0 { fields["extra"] = :null }
-      for member in members.reversed() {
+      for check in checks.reversed() {
+        :member(member) = check else continue
         if rng.below(8) > 0 { fields[member.name.name] = input_for(member.shape, edit rng) }
       }
 
@@ -311,15 +360,10 @@ fn field_from(outside: Outside) -> Field<Value?> {
   })
 }
 
-fn outcome(
-  value: Value,
-  shape: Shape,
-  outside: Outside,
-  is_backward: Bool,
-) -> (Value?, List<Finding>) {
+fn outcome(value: Value, shape: Shape, outside: Outside, order: Order) -> (Value?, List<Finding>) {
   made = validate.run<Value, Problem>(
     value,
-    input => validated(input, shape, [field_from(outside)], is_backward),
+    input => validated(input, shape, [field_from(outside)], order),
   ) catch report {
     return (
       none,
@@ -339,7 +383,7 @@ fn expect_as_modeled(value: Value, shape: Shape, outside: Outside) {
   var found = Found {}
   zero: Value?? = if outside == :passed { some(some(:int(0))) } else { none }
   modeled = model(value, shape, [Known { outcome: zero, is_outside: true }], [], edit found)
-  (made, failures) = outcome(value, shape, outside, is_backward: false)
+  (made, failures) = outcome(value, shape, outside, :written)
   expect made == modeled
   if modeled is none and found.failures.is_empty() {
     expect failures is [(path, reason)]
@@ -350,13 +394,15 @@ fn expect_as_modeled(value: Value, shape: Shape, outside: Outside) {
   }
 }
 
-fn expect_same_backward(value: Value, shape: Shape, outside: Outside) {
-  (made, found) = outcome(value, shape, outside, is_backward: false)
-  (made_backward, found_backward) = outcome(value, shape, outside, is_backward: true)
-  expect made == made_backward and found.size == found_backward.size
-  expect found.all(
-    one => found.count(other => other == one) == found_backward.count(other => other == one)
-  )
+fn expect_same_reordered(value: Value, shape: Shape, outside: Outside, edit rng: random.Rng) {
+  (made, found) = outcome(value, shape, outside, :written)
+  for order in [Order.backward, :shuffled(u64(rng.below(1_000_000)))] {
+    (made_again, found_again) = outcome(value, shape, outside, order)
+    expect made == made_again and found.size == found_again.size
+    expect found.all(
+      one => found.count(other => other == one) == found_again.count(other => other == one)
+    )
+  }
 }
 
 test "the value, or the failures and their order, are the model's" (
@@ -377,7 +423,8 @@ test "reordering checks changes only the order of the failures" (
 ) {
   var rng = random.new(seed)
   for _ in 0..10 {
-    expect_same_backward(input_for(shape, edit rng), shape, outside)
+    value = input_for(shape, edit rng)
+    expect_same_reordered(value, shape, outside, edit rng)
   }
 }
 
@@ -395,21 +442,27 @@ fn shape_with_skips(depth: Int, edit rng: random.Rng) -> Shape {
     2 => :either(first, second)
     3 => :both(first, second)
     4 => :headed(first, second)
-    else => :record(
-      [
-        Member { name: :b, shape: first, is_optional: false },
-        Member { name: :a, shape: second, is_optional: true },
-      ],
-      [
-        Rule {
-          first: u8(rng.below(2)),
-          second: u8(rng.below(2)),
-          reaches_out: rng.below(2) == 0,
-          at: :c,
-        },
-      ],
-      false,
-    )
+    else => {
+      var checks: List<Check> = [
+        :member(Member { name: :b, shape: first, is_optional: false }),
+        :member(Member { name: :a, shape: second, is_optional: true }),
+      ]
+      for _ in 0..1 + rng.below(2) {
+        checks.insert(rng.below(2) + checks.size - 1, :rule(any_rule(edit rng)))
+      }
+
+      :record(checks, false)
+    }
+  }
+}
+
+fn any_rule(edit rng: random.Rng) -> Rule {
+  Rule {
+    first: u8(rng.below(3)),
+    second: u8(rng.below(3)),
+    third: if rng.below(2) == 0 { u8(rng.below(3)) } else { none },
+    reaches_out: rng.below(2) == 0,
+    at: :c,
   }
 }
 
@@ -419,6 +472,6 @@ test "both hold where many checks need fields further out" (outside: Outside, se
     shape = shape_with_skips(1 + rng.below(3), edit rng)
     value = input_for(shape, edit rng)
     expect_as_modeled(value, shape, outside)
-    expect_same_backward(value, shape, outside)
+    expect_same_reordered(value, shape, outside, edit rng)
   }
 }
