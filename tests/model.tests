@@ -2,7 +2,7 @@
 // The model is written from SPEC.md and NOTES.md. It passes whole paths downward, where the package
 // builds them on the way back, and it shares only the data types.
 import random
-import validate { Field, Input, Invalid, Reason, Step, Value }
+import validate { Failure, Field, Input, Invalid, Reason, Step, Value }
 
 type Problem = odd | unequal
 type Name = a | b | c
@@ -15,6 +15,8 @@ type Shape =
   | either(Shape, Shape)
   | both(Shape, Shape)
   | record(checks: List<Check>, is_strict: Bool)
+  // A record whose field "tag" chooses how it's checked.
+  | tagged(tag: Shape, if_zero: Shape, otherwise: Shape)
   // A record of two fields. Everything inside the body may need the head.
   | headed(head: Shape, body: Shape)
   // A record whose value is a field further out, which it gets with no rule.
@@ -75,6 +77,10 @@ fn validated(input: Input<Problem>, shape: Shape, outer: [Field<Value?>], order:
       :list(if turns[0] == 0 { [a, b] } else { [b, a] })
     }
     :record(checks, is_strict) => validated_record(input, checks, is_strict, outer, order)
+    :tagged(tag_shape, if_zero, otherwise) => {
+      tag = input.tag("tag", part => validated(part, tag_shape, outer, order))
+      :list([tag, validated(input, if tag == :int(0) { if_zero } else { otherwise }, outer, order)])
+    }
     :headed(head_shape, body_shape) => {
       var form = input.record()
       head = form.field("head", part => some(validated(part, head_shape, outer, order)))
@@ -147,8 +153,9 @@ fn in_turn(needs: [List<Need>], order: Order) -> List<Int> {
 
 fn picked<T: Copy>(items: [T], number: u8) -> T { items[Int(number) % items.size] }
 
-// A failure as the model sees it. What the alternatives found is left to the example tests.
-type Finding = (List<Step>, Reason<Problem>)
+// A failure as the model sees it. What the alternatives found is kept beside a :no_match, and not
+// in it, since only the package can make a report of several failures.
+data Finding { path: List<Step>, reason: Reason<Problem>, alternatives: List<List<Finding>> = [] }
 
 // What the model has come across so far.
 data Found {
@@ -174,7 +181,7 @@ fn model(value: Value, shape: Shape, outer: [Known], path: [Step], edit found: F
     (:optional(_), :null) => Value.null
     (:optional(inner), _) => model(value, inner, outer, path, edit found)
     (:list(inner), :list(items)) => {
-      if items.size > max_items { found.failures.push((path, :too_many(max_items))) }
+      if items.size > max_items { _ = refused(path, :too_many(max_items), edit found) }
       var kept = List<Value>()
       for index, item in items {
         if model(item, inner, outer, path + [:index(index)], edit found) is some(good) {
@@ -186,7 +193,7 @@ fn model(value: Value, shape: Shape, outer: [Known], path: [Step], edit found: F
     }
     (:list(_), _) => refused(path, :expected(:list), edit found)
     (:dictionary(inner), :record(items)) => {
-      if items.size > max_items { found.failures.push((path, :too_many(max_items))) }
+      if items.size > max_items { _ = refused(path, :too_many(max_items), edit found) }
       var kept = Map<Text, Value>()
       for name, item in items {
         if model(item, inner, outer, path + [:field(name)], edit found) is some(good) {
@@ -198,6 +205,11 @@ fn model(value: Value, shape: Shape, outer: [Known], path: [Step], edit found: F
     }
     (:record(checks, is_strict), :record(given)) =>
       model_record(given, checks, is_strict, outer, path, edit found)
+    (:tagged(tag_shape, if_zero, otherwise), :record(given)) => {
+      tag = try (model_field(given, "tag", tag_shape, outer, path, edit found).outcome else none)
+      chosen = if tag == :int(0) { if_zero } else { otherwise }
+      Value.list([tag, try model(value, chosen, outer, path, edit found)])
+    }
     (:headed(head_shape, body_shape), :record(given)) => {
       head = model_field(given, "head", head_shape, outer, path, edit found)
       model_field(given, "body", body_shape, [head] + outer, path, edit found).outcome else none
@@ -207,17 +219,24 @@ fn model(value: Value, shape: Shape, outer: [Known], path: [Step], edit found: F
       if needed.outcome is none { skip([needed], path, edit found) }
       (needed.outcome else none) else Value.null
     }
-    (:dictionary(_) | :record(..) | :headed(..) | :borrowed(_), _) =>
+    (:dictionary(_) | :record(..) | :tagged(..) | :headed(..) | :borrowed(_), _) =>
       refused(path, :expected(:record), edit found)
     (:either(first, second), _) => {
       // The first alternative with nothing wrong with it decides, whether or not it's complete.
+      var alternatives = List<List<Finding>>()
       for alternative in [first, second] {
         var aside = Found {}
-        _ = model(value, alternative, outer, path, edit aside)
-        if aside.failures.is_empty() { return model(value, alternative, outer, path, edit found) }
+        _ = model(value, alternative, outer, [], edit aside)
+        match aside.failures {
+          [] => return model(value, alternative, outer, path, edit found)
+          [only] if only.path.is_empty() and only.reason is :no_match(_) =>
+            alternatives.extend(only.alternatives)
+          else => alternatives.push(aside.failures)
+        }
       }
 
-      refused(path, :no_match([]), edit found)
+      found.failures.push(Finding { path, reason: :no_match([]), alternatives })
+      none
     }
     (:both(first, second), _) => {
       a = model(value, first, outer, path, edit found)
@@ -257,7 +276,7 @@ fn model_record(
   for name, _ in given {
     if is_strict
         and not checks.any(check => check is :member(member) and member.name.name == name) {
-      found.failures.push((path + [:field(name)], :unknown_field))
+      _ = refused(path + [:field(name)], :unknown_field, edit found)
     }
   }
 
@@ -298,7 +317,7 @@ fn model_field(
 }
 
 fn refused(path: [Step], reason: Reason<Problem>, edit found: Found) -> Value? {
-  found.failures.push((path, reason))
+  found.failures.push(Finding { path, reason })
   none
 }
 
@@ -330,6 +349,13 @@ fn input_for(shape: Shape, edit rng: random.Rng) -> Value {
         if rng.below(8) > 0 { fields[member.name.name] = input_for(member.shape, edit rng) }
       }
 
+      :record(fields)
+    }
+    :tagged(tag_shape, if_zero, otherwise) => {
+      tag = input_for(tag_shape, edit rng)
+      rest = input_for(if tag == :int(0) { if_zero } else { otherwise }, edit rng)
+      var fields = if rest is :record(given) { copy given } else { Map<Text, Value>() }
+      if rng.below(8) > 0 { fields["tag"] = tag }
       :record(fields)
     }
     :headed(head, body) => :record(Map.of_pairs([
@@ -365,18 +391,35 @@ fn outcome(value: Value, shape: Shape, outside: Outside, order: Order) -> (Value
     value,
     input => validated(input, shape, [field_from(outside)], order),
   ) catch report {
-    return (
-      none,
-      report.failures.map(
-        failure => (
-          failure.path,
-          if failure.reason is :no_match(_) { :no_match([]) } else { failure.reason },
-        )
-      ),
-    )
+    return (none, findings(report))
   }
 
   (made, [])
+}
+
+fn findings(report: Invalid<Problem>) -> List<Finding> {
+  report.failures.map(Failure { path, reason } => match reason {
+    :no_match(reports) => Finding {
+      path,
+      reason: :no_match([]),
+      alternatives: reports.map(findings),
+    }
+    else => Finding { path, reason }
+  })
+}
+
+// Returns the same text for findings that differ only in their order. Alternatives keep theirs.
+fn unordered(found: [Finding]) -> Text {
+  lines = found.map(one => "{one.path} {one.reason} {one.alternatives.map(unordered)}")
+  "{lines.sorted()}"
+}
+
+// Sorts paths as NOTES.md says: names in byte order, and a record before what's inside it.
+fn path_key(path: [Step]) -> List<Text> {
+  path.map(step => match step {
+    :field(name) => copy name
+    :index(index) => index.zero_pad(20)
+  })
 }
 
 fn expect_as_modeled(value: Value, shape: Shape, outside: Outside) {
@@ -386,9 +429,9 @@ fn expect_as_modeled(value: Value, shape: Shape, outside: Outside) {
   (made, failures) = outcome(value, shape, outside, :written)
   expect made == modeled
   if modeled is none and found.failures.is_empty() {
-    expect failures is [(path, reason)]
+    expect failures is [Finding { path, reason, .. }]
       and "{reason}" == "a check couldn't run"
-      and found.stranded.has(path)
+      and found.stranded.min_by(path_key) == path
   } else {
     expect failures == found.failures
   }
@@ -398,10 +441,8 @@ fn expect_same_reordered(value: Value, shape: Shape, outside: Outside, edit rng:
   (made, found) = outcome(value, shape, outside, :written)
   for order in [Order.backward, :shuffled(u64(rng.below(1_000_000)))] {
     (made_again, found_again) = outcome(value, shape, outside, order)
-    expect made == made_again and found.size == found_again.size
-    expect found.all(
-      one => found.count(other => other == one) == found_again.count(other => other == one)
-    )
+    expect made == made_again
+    expect unordered(found) == unordered(found_again)
   }
 }
 
@@ -436,12 +477,13 @@ fn shape_with_skips(depth: Int, edit rng: random.Rng) -> Shape {
 
   first = shape_with_skips(rng.below(depth), edit rng)
   second = shape_with_skips(depth - 1, edit rng)
-  match rng.below(7) {
+  match rng.below(8) {
     0 => :list(second)
     1 => :dictionary(second)
     2 => :either(first, second)
     3 => :both(first, second)
     4 => :headed(first, second)
+    5 => :tagged(first, second, second)
     else => {
       var checks: List<Check> = [
         :member(Member { name: :b, shape: first, is_optional: false }),
