@@ -74,6 +74,7 @@ proof fn finishes_agree(
   if unknown.is_empty() {
     validate.reports_agree<Problem>(a, b, first.found(), second.found())
   } else {
+    // Each report has the real failures that its form found, and the same unknown fields.
     prove every failure in a.failures + b.failures {
       a.failures.count_of(failure) == b.failures.count_of(failure)
     } by {
@@ -98,7 +99,6 @@ proof fn times_reported(
       + if failure.reason is :skipped(_) { 0 } else { found.count_of(failure) }
 
   validate.account_of_real_failures<Problem>(report.failures)
-  validate.account_of_real_failures<Problem>(found)
   prove identical(real_failures<Problem>(report.failures), report.failures)
   times_in_account(report.failures, failure)
   times_in_account(real_failures<Problem>(found), failure)
@@ -116,8 +116,7 @@ proof fn same_unknown(
   claim identical(first.unknown_among(entries), second.unknown_among(entries))
 }
 
-// Each failure is found as often as the checks find it in all, and a sum doesn't depend on its
-// order.
+// Two orders of the same checks find each failure equally often.
 proof fn same_findings(
   a: [Failure<Problem>],
   b: [Failure<Problem>],
@@ -133,6 +132,7 @@ proof fn same_findings(
   require identical(account<Problem>(b), found_by(given, checks, other, validators, tests))
   claim is_permutation(a, b)
 
+  // Both counts are sums over the checks, and those have the same terms.
   prove every failure in a + b { a.count_of(failure) == b.count_of(failure) } by {
     times_in_account(a, failure)
     times_in_account(b, failure)
