@@ -80,6 +80,8 @@ proof fn finishes_agree(
     } by {
       times_reported(a, first.found(), unknown, failure)
       times_reported(b, second.found(), unknown, failure)
+
+      // Both forms found it equally often.
       permutation_count_of(first.found(), second.found(), failure)
     }
   }
@@ -132,12 +134,13 @@ proof fn same_findings(
   require identical(account<Problem>(b), found_by(given, checks, other, validators, tests))
   claim is_permutation(a, b)
 
-  // Both counts are sums over the checks, and those have the same terms.
   prove every failure in a + b { a.count_of(failure) == b.count_of(failure) } by {
     times_in_account(a, failure)
-    times_in_account(b, failure)
+    times_in_account(b, failure)  // Each count is the same in its account.
     times_found(given, checks, one, validators, tests, failure)
     times_found(given, checks, other, validators, tests, failure)
+
+    // So both are sums over the checks, of the same terms in another order.
     permutation_sum(
       one,
       other,
