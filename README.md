@@ -133,31 +133,55 @@ A list's or a dictionary's start with a wrong size, and then follow the input. I
 passes, that's one `:no_match` failure. It holds a report for each, with paths that go on from its own.
 
 ## What's proved
-- `bool`, `int`, `float` and `text` accept exactly the values within their limits, and return them.
-  `parse_int` and `parse_float` return nothing outside their limits.
-- `optional`, `list`, `dictionary`, `either`, `tag`, `both` and `ensure_all` pass exactly when the
-  value has the right kind and size and the checks inside them pass. For `either`, that's the first,
-  or the second if the first wasn't skipped. If neither passes and one was skipped, so is `either`.
-- Skips aside, a list reports every failure of every item, once, in order and under the item's index,
-  and `both` reports the failures of one validator and then the other's.
-- A form adds each field's failures after those it has, under the field's name. If it has any, or a
-  rule was skipped, `finish` fails. It reports all the failures that aren't skips, in order.
+Single values:
+- `bool`, `int`, `float`, `text`, `parse_int` and `parse_float` accept exactly the values within
+  their limits, and return them. What a text spells is left to Stet's own `trim`, `to_int` and
+  `to_float`.
+- `one_of` accepts exactly the text that a choice prints as, and returns the first such choice.
+- Each of those refuses with one failure: the kind that it expected, the limit that was missed, or
+  the choices.
+- Your own error comes out of `run`, or of a rule, as one `:custom` failure that holds it.
+  `ensure_all` reports the problem beside each false condition, in order, and passes if there's
+  none.
+
+Values that hold others:
+- `optional`, `list`, `dictionary`, `either`, `tag` and `both` pass exactly when the value has the
+  right kind and size and the checks inside them pass, and return what those checks made. For
+  `either`, that's the first, or the second if the first wasn't skipped.
+- Skips aside, a list or a dictionary reports a wrong size, and then every failure of every item,
+  once, in order and under the item's index or name. `tag` reports its field's failures under the
+  name, and `both` those of one validator and then the other's.
+- If neither alternative passes and one was skipped, so is `either`. Otherwise its `:no_match` holds
+  both reports, in order, with a nested `either`'s spread out.
+- A report is never empty, and never holds a skip beside another failure, or more than one skip.
+
+A form of any number of fields, optional fields and rules, whose rules may need other rules or
+fields further out ([any_form.stet](any_form.stet), [any_order.stet](any_order.stet)):
+- It passes exactly when every check does, no rule is skipped and there's no unknown field to
+  refuse. Each field then has its own check's value, which is none for an optional one that's absent
+  or null.
+- Skips aside, it reports each check's failures, once, in the order written and under the field's
+  name, and then the unknown fields in the input's order.
 - A rule is called once if its fields have passed, whatever else failed, and otherwise never.
-- A report never holds a skip beside another failure, or more than one skip.
-- `passed.get` doesn't panic, whichever form its field is from, and gives a value exactly if that
-  field passed.
-- For a form of three fields and a rule (proved.stet), a value comes back only if all four passed,
-  and two different orders of them give the same value, or the same failures in another order.
+- Any two orders of its checks give the same values, or the same failures in another order.
+- `a.zip(b)` has passed exactly if both have, and holds their values. `passed.get` gives a value
+  exactly if that field passed, whichever form it's from.
 
-The proofs are checked for the types and validators in the demos and proved.stet, or for Ints where
-those don't use a call. They don't cover a validator that edits what it captures, uses a port or
-calls itself.
+No call on an input, a form or a field panics, unless the code that you give it does
+([proved.stet](proved.stet)). That's proved of each call for any inner validators, and from `run`
+down for one nested validator, a batch whose rows need a field further out.
 
-**Only tested:** reordering in any other form, a dictionary's values and failures, the report on
-unknown fields, what `:no_match` holds, which record a skip is reported at, which reason a check
-gives, `one_of`, parsing numbers and JSON, and printing. So is that a whole nested validator never
-panics. tests/model.tests compares generated, nested validators with a plain model, including ones
-that need fields further out.
+**Where the proofs stop.** They're checked for the types in those files and the demos, or for Ints
+where those don't use a call. They don't cover a validator that edits what it captures, uses a port
+or calls itself, or running out of memory. The laws about a form are about one level. They take each
+field's validator as given, and leave out rules on a `zip`, and nested validators that need another
+field of the same form.
 
-**Checked at run time:** a validator that calls itself uses stack for each level of its input, so
-limit the depth of any Value that you build from untrusted data.
+**Only tested:** reordering at several levels at once, inside `both`, or with what those laws leave
+out; which record a skip is reported at; reading JSON; and printing. tests/model.tests compares
+generated, nested validators with a plain model, and runs them in reverse and random orders.
+test/misuse.sh shows that a form which isn't finished doesn't compile.
+
+**Checked at run time:** a validator that calls itself uses stack for each level of its input, and
+so do `Value.from_json` and printing a nested `:no_match`. So limit the depth of any Value that you
+build from untrusted data.
