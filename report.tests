@@ -16,6 +16,17 @@ test "an odd name can't pass for another path, or start a new line" {
   expect path_text([:field("x\nname")]) == `["x\nname"]`
 }
 
+test "nor can a name hold a Unicode line break, or anything that a terminal acts on" {
+  expect path_text([:field("x\u{2028}email: is required")]) == `["x\u{2028}email: is required"]`
+  expect path_text([:field("\u{9b}2J")]) == `["\u{9b}2J"]`
+  expect path_text([:field("größe")]) == `["größe"]`
+}
+
+test "a choice can't start a new line" {
+  expect "{Invalid<Problem>.new(:not_one_of(["a\nb: is required", "c"]))}"
+    == `must be one of a\u{a}b: is required, c`
+}
+
 test "different paths are written differently" (a: List<Step>, b: List<Step>) {
   expect (path_text(a) == path_text(b)) == (a == b)
 }
