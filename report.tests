@@ -27,6 +27,26 @@ test "a choice can't start a new line" {
     == `must be one of a\u{a}b: is required, c`
 }
 
+fn is_one_safe_line(report: Invalid<Problem>) -> Bool {
+  not "{report}".chars.any(char => char.is_unsafe_to_print())
+}
+
+test "any failure prints as one line that's safe to show" (failure: Failure<Problem>) {
+  expect is_one_safe_line(Invalid { failures: [failure] })
+}
+
+// Generated text seldom has the rarer of these characters, so this tries them all.
+test "that holds for each unsafe character, wherever a failure has text" {
+  for code in 0..=0x10_ffff {
+    char = Char.of(u32(code)) else continue
+    if not char.is_unsafe_to_print() { continue }
+    named = Invalid<Problem>.new(:missing).under(:field("a{char}"))
+    chosen = Invalid<Problem>.new(:not_one_of(["a{char}"]))
+    expect is_one_safe_line(named) and is_one_safe_line(chosen)
+    expect is_one_safe_line(Invalid<Problem>.new(:no_match([named, chosen])))
+  }
+}
+
 test "different paths are written differently" (a: List<Step>, b: List<Step>) {
   expect (path_text(a) == path_text(b)) == (a == b)
 }
