@@ -99,7 +99,7 @@ pub fn Failure.path_text(self) -> Text {
   for step in @path {
     text.add(match step {
       :index(index) => "[{index}]"
-      :field(name) if not is_plain_name(name) => "[{json.quote(name)}]"
+      :field(name) if not is_plain_name(name) => "[{printable(json.quote(name))}]"
       :field(name) => if text.is_empty() { name } else { ".{name}" }
     })
   }
@@ -112,6 +112,10 @@ pub fn Failure.path_text(self) -> Text {
 fn is_plain_name(name: Str) -> Bool {
   not name.is_empty() and name.bytes.all(byte => byte.is_letter() or byte.is_digit() or byte == '_')
 }
+
+// Escapes whatever could start a new line, or be acted on by a terminal. JSON's quoting leaves some
+// of that as it is, such as U+2028.
+fn printable(text: Str) -> Text { error.printable(text, Int.max_value()) }
 
 // Returns a line of text for each failure.
 pub fn Invalid.lines<E: Owned + Shown>(self) -> List<Text> { @failures.map(failure => "{failure}") }
@@ -141,7 +145,7 @@ Reason<E: Owned + Shown> is Shown {
       :too_long(max) => "must have at most {max.with_noun("character", "characters")}"
       :too_few(min) => "must have at least {min.with_noun("item", "items")}"
       :too_many(max) => "must have at most {max.with_noun("item", "items")}"
-      :not_one_of(choices) => "must be one of {choices.join(", ")}"
+      :not_one_of(choices) => "must be one of {printable(choices.join(", "))}"
       :skipped(_) => "a check couldn't run"
       :no_match(alternatives) => {
         accounts = alternatives.map(report => "({report.lines().join("; ")})")

@@ -10,6 +10,7 @@ must only panic explicitly
 
 part value, report, scalars, collections, form, rules, alternatives, together
 
+import error
 import json
 
 // The value that a validator is given. Its methods are the stock checks, and the calls that compose
