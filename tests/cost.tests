@@ -1,6 +1,6 @@
 // What a report costs, on input that's made to be costly.
 import sim
-import validate { Input, Validator, Value }
+import validate { Input, Invalid, Validator, Value }
 
 type Problem = unused
 
@@ -24,4 +24,63 @@ test "a long name above many bad items doesn't fill the memory" {
   bytes =
     cost(value, input => input.dictionary(tags => tags.list(Input.text, max: 10), max: 10).size)
   expect bytes < 10_000_000
+}
+
+// Each way that a failure is passed outward.
+type Layer = dictionary | list | field | optional | tag | rule | either | both
+
+// Checks each layer in turn, and then a list of texts.
+fn check_layers(input: Input<Problem>, layers: [Layer], name: Str) -> Int
+    fails Invalid<Problem> | Problem {
+  layer = layers.first() else return input.list(Input.text).size
+  rest = layers[1..]
+  match layer {
+    :dictionary => input.dictionary(part => check_layers(part, rest, name)).size
+    :list => input.list(part => check_layers(part, rest, name)).size
+    :tag => input.tag(name, part => check_layers(part, rest, name))
+    :either => input.either(Input.int, same => check_layers(same, rest, name))
+    :both => input.both(Input.int, same => check_layers(same, rest, name)).1
+    :field => {
+      var form = input.record()
+      made = form.field(name, part => check_layers(part, rest, name))
+      form.finish().get(made)
+    }
+    :optional => {
+      var form = input.record()
+      made = form.optional(name, part => check_layers(part, rest, name))
+      form.finish().get(made) else 0
+    }
+    :rule => {
+      var form = input.record()
+      raw = form.field(name, part => copy part.value)
+      made = form.rule(raw, raw, at: name, (value, _) => {
+        validate.run<Int, Problem>(value, part => check_layers(part, rest, name))
+      })
+
+      form.finish().get(made)
+    }
+  }
+}
+
+fn cost_of_layers(layers: [Layer], name_size: Size, bad_items: Size) -> Int {
+  name = "x".repeat(name_size)
+  var value = Value.list(List.filled(bad_items, Value.null))
+  for layer in reverse layers {
+    value = match layer {
+      :either | :both => value
+      :list => :list([value])
+      :dictionary | :field | :optional | :tag | :rule => record_of(name, value)
+    }
+  }
+
+  cost(value, input => check_layers(input, layers, name))
+}
+
+test "more failures cost the same, however long the names above them are" (layers: [Layer; 3]) {
+  depth = each(1..=3)
+  extra = [1_000, 5_000].map(name_size => {
+    cost_of_layers(layers[..depth], name_size, 20) - cost_of_layers(layers[..depth], name_size, 10)
+  })
+
+  expect extra[0] == extra[1]
 }
