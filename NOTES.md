@@ -24,6 +24,8 @@
 8. A skipped rule hides no independent failure, and adds none beside the failure that caused it to be
    skipped.
 9. A record that holds a skipped rule hasn't passed, and nor has anything that contains it.
+10. What a failure costs to hold or to print doesn't grow with the length of the names above it.
+11. A stock failure prints as one line, whatever the input holds.
 
 ## Other rules
 - A JSON number is an int only if it's written without a fraction or an exponent and fits 64 bits.

@@ -127,8 +127,12 @@ that catches an inner one's report sees a skip in the same form, and should fail
 and `:index(n)` steps, counted from 0, and a `reason`. That's `:custom(e)` for your own error, or a
 stock case such as `:missing` or `:too_long(max)`, all listed in [report.stet](report.stet). Print the
 report for a line on each, or use `path_text()` and match on the reason to word them yourself.
-Control characters in a name or a choice are printed as escapes. Your own errors are printed as you
-word them, so escape any input that you put in one.
+Failures share their steps, so each is a `Frozen<Step>`. Test a path with a pattern, as in
+`failure.path is [:field("email")]`.
+
+A name of more than 200 bytes is printed by its two ends, unless you give `path_text` a larger
+`max_name_bytes`. Control characters in a name or a choice are printed as escapes. Your own errors
+are printed as you word them, so escape any input that you put in one.
 
 A form's failures come in the order that you wrote its fields and rules, and then any unknown fields.
 A list's or a dictionary's start with a wrong size, and then follow the input. If no alternative

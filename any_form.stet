@@ -212,8 +212,11 @@ pub spec fn outcome(
 }
 
 spec fn field_outcome(given: Given, name: Str, number: Size, validators: Validators) -> Outcome {
-  value = given.get(name) else return failed([([:field(name)], :missing)])
-  outcome_of([:field(name)], () => some(validators(number, validate.input_of<Problem>(value))))
+  value = given.get(name) else return failed([([Frozen.of(:field(name))], :missing)])
+  outcome_of(
+    [Frozen.of(:field(name))],
+    () => some(validators(number, validate.input_of<Problem>(value))),
+  )
 }
 
 spec fn rule_outcome(
@@ -224,8 +227,10 @@ spec fn rule_outcome(
   tests: Tests,
 ) -> Outcome {
   match (first.value, second.value) {
-    (some(a), some(b)) =>
-      outcome_of(if at is some(name) { [:field(name)] } else { [] }, () => tests(number, a, b))
+    (some(a), some(b)) => outcome_of(
+      if at is some(name) { [Frozen.of(:field(name))] } else { [] },
+      () => tests(number, a, b),
+    )
     (some(_), none) => skipped(second.distance)
     (none, some(_)) => skipped(first.distance)
     (none, none) => skipped(min(first.distance, second.distance))
@@ -233,7 +238,10 @@ spec fn rule_outcome(
 }
 
 // What comes of running the user's code at the end of a path.
-spec fn outcome_of(path: [Step], code: fn() -> Item? fails Invalid<Problem> | Problem) -> Outcome {
+spec fn outcome_of(
+  path: [Frozen<Step>],
+  code: fn() -> Item? fails Invalid<Problem> | Problem,
+) -> Outcome {
   passed(code()) catch failure {
     match failure {
       Invalid(report) => failed(validate.account_under<Problem>(path, report.failures))
@@ -289,7 +297,7 @@ pub spec fn unknown(
   last = entries.last() else return []
   is_refused = unknown_fields == :refuse and not is_asked_for(last.key, checks, order)
   unknown(entries[..entries.size - 1], unknown_fields, checks, order)
-    + if is_refused { [([:field(last.key)], :unknown_field)] } else { [] }
+    + if is_refused { [([Frozen.of(:field(last.key))], :unknown_field)] } else { [] }
 }
 
 proof fn refuses_the_unknown(

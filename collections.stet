@@ -138,7 +138,8 @@ fn size_failures<E: Owned>(size: Int, min: Int, max: Int) -> List<Failure<E>> {
 spec fn item_failures<T, E: Owned>(values: [Value], item: Validator<T, E>) -> Account<E> {
   if values.is_empty() { return [] }
   last = values.size - 1
-  item_failures<T, E>(values[..last], item) + failures_at<T, E>([:index(last)], values[last], item)
+  item_failures<T, E>(values[..last], item)
+    + failures_at<T, E>([Frozen.of(:index(last))], values[last], item)
 }
 
 // The failures of each entry in turn, each under its name.
@@ -148,5 +149,5 @@ spec fn entry_failures<T, E: Owned>(
 ) -> Account<E> {
   last = entries.last() else return []
   entry_failures<T, E>(entries[..entries.size - 1], item)
-    + failures_at<T, E>([:field(last.key)], last.value, item)
+    + failures_at<T, E>([Frozen.of(:field(last.key))], last.value, item)
 }

@@ -38,5 +38,5 @@ test "a failure deep in a tree has its whole path" {
   source = "[".repeat(depth) + "1" + "]".repeat(depth)
   deep = Value.from_json(source, json.Options { max_depth: depth })
   expect run(deep, nesting) fails Invalid { failures: [failure] }
-    and failure.path == List.filled(depth, Step.index(0))
+    and failure.path == List.filled(depth, Frozen.of(Step.index(0)))
 }

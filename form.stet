@@ -140,7 +140,7 @@ pub fn Form.finish(take self) -> Passed<E> fails Invalid<E> {
       )
 
       if not known.has(name) {
-        failures.push(Failure { path: [:field(name)], reason: :unknown_field })
+        failures.push(Failure { path: [Frozen.of(:field(name))], reason: :unknown_field })
       }
     }
   }
@@ -171,8 +171,8 @@ spec fn field_failures<T, E: Owned>(
   name: Str,
   validator: Validator<T, E>,
 ) -> Account<E> {
-  value = fields.get(name) else return [([:field(name)], :missing)]
-  failures_at<T, E>([:field(name)], value, validator)
+  value = fields.get(name) else return [([Frozen.of(:field(name))], :missing)]
+  failures_at<T, E>([Frozen.of(:field(name))], value, validator)
 }
 
 // A field that was skipped is one step further from the real failure than the skip that it holds.
@@ -200,7 +200,7 @@ internal spec fn Form.unknown_among(self, entries: [MapEntry<Text, Value>]) -> A
 
   last = entries.last() else return []
   @unknown_among(entries[..entries.size - 1])
-    + if @would_refuse(last.key) { [([:field(last.key)], :unknown_field)] } else { [] }
+    + if @would_refuse(last.key) { [([Frozen.of(:field(last.key))], :unknown_field)] } else { [] }
 }
 
 // These let the laws in any_form.stet and any_order.stet see what users can't.

@@ -7,7 +7,10 @@ pub type Invalid<E: Owned> { pub readonly failures: List<Failure<E>> } where fai
   claim @failures.size == 1 or every failure in @failures { not failure.is_skip() }
 
 // The path leads from the value that was validated to the part that's wrong.
-pub data Failure<E: Owned> { path: List<Step>, reason: Reason<E> }
+pub data Failure<E: Owned> { path: Steps, reason: Reason<E> }
+
+// Failures share their steps, since one long name from the input may lie above any number of them.
+pub type Steps = List<Frozen<Step>>
 
 pub type Step = field(Text) | index(Size)
 
@@ -86,20 +89,28 @@ fn Invalid.is_skip(self) -> Bool { @failures[0].is_skip() }
 
 // Returns the same failures as seen from the value one step further out.
 pub fn Invalid.under(take self, step: Step) -> Invalid<E> {
-  claim identical(account(result.failures), account_under([step], @failures))
+  claim identical(account(result.failures), account_under([Frozen.of(step)], @failures))
 
+  shared_step = Frozen.of(step)
   var failures = take @failures
-  for edit failure in failures { failure.path.insert(0, step) }
+  for edit failure in failures { failure.path.insert(0, shared_step) }
   Invalid { failures }
 }
 
 // Returns the path as in `samples[2].mass`, or "" for the value itself.
-pub fn Failure.path_text(self) -> Text {
+//
+// A name of more than `max_name_bytes` has its middle left out, as in `["start"..."end"]`. Printing
+// it whole for each failure could make a report thousands of times the size of its input.
+pub fn Failure.path_text(self, max_name_bytes: Size = 200) -> Text {
   var text = ""
   for step in @path {
     text.add(match step {
       :index(index) => "[{index}]"
-      :field(name) if not is_plain_name(name) => "[{printable(json.quote(name))}]"
+      :field(name) if name.size > max_name_bytes => {
+        kept = max_name_bytes / 2
+        "[{quoted(name.first_bytes(kept))}...{quoted(name.last_bytes(kept))}]"
+      }
+      :field(name) if not is_plain_name(name) => "[{quoted(name)}]"
       :field(name) => if text.is_empty() { name } else { ".{name}" }
     })
   }
@@ -112,6 +123,8 @@ pub fn Failure.path_text(self) -> Text {
 fn is_plain_name(name: Str) -> Bool {
   not name.is_empty() and name.bytes.all(byte => byte.is_letter() or byte.is_digit() or byte == '_')
 }
+
+fn quoted(name: Str) -> Text { printable(json.quote(name)) }
 
 // Escapes whatever could start a new line, or be acted on by a terminal. JSON's quoting leaves some
 // of that as it is, such as U+2028.
@@ -162,13 +175,16 @@ internal spec fn Invalid.says_only(self, reason: Reason<E>) -> Bool {
 
 // Claims speak of failures as pairs of a path and a reason, since a proof can't lengthen the path
 // in a Failure without showing that it fits in memory.
-internal type Account<E> = List<(List<Step>, Reason<E>)>
+internal type Account<E> = List<(Steps, Reason<E>)>
 
 internal spec fn account<E: Owned>(failures: [Failure<E>]) -> Account<E> {
   failures.map(failure => (failure.path, failure.reason))
 }
 
-internal spec fn account_under<E: Owned>(start: [Step], failures: [Failure<E>]) -> Account<E> {
+internal spec fn account_under<E: Owned>(
+  start: [Frozen<Step>],
+  failures: [Failure<E>],
+) -> Account<E> {
   failures.map(failure => (start + failure.path, failure.reason))
 }
 

@@ -1,8 +1,10 @@
 type Problem = stale
 
-fn path_text(path: List<Step>) -> Text {
-  Failure<Problem> { path, reason: :custom(:stale) }.path_text()
+fn failure_at(path: List<Step>) -> Failure<Problem> {
+  Failure { path: path.map(step => Frozen.of(step)), reason: :custom(:stale) }
 }
+
+fn path_text(path: List<Step>) -> Text { failure_at(path).path_text() }
 
 test "a path is written as it would be in code" {
   expect path_text([]) == ""
@@ -47,8 +49,26 @@ test "that holds for each unsafe character, wherever a failure has text" {
   }
 }
 
-test "different paths are written differently" (a: List<Step>, b: List<Step>) {
-  expect (path_text(a) == path_text(b)) == (a == b)
+test "different paths are written differently, if names are kept whole" (
+  a: List<Step>,
+  b: List<Step>,
+) {
+  whole = [a, b].map(path => failure_at(path).path_text(max_name_bytes: 1 << 56))
+  expect (whole[0] == whole[1]) == (a == b)
+}
+
+test "a very long name is printed by its two ends, unless the caller allows more" {
+  start = "a".repeat(100)
+  end = "z".repeat(100)
+  expect path_text([:field(start + end)]) == start + end
+
+  long = failure_at([:field("{start}m{end}"), :index(0)])
+  expect "{long}" == "[\"{start}\"...\"{end}\"][0]: stale"
+  expect long.path_text(max_name_bytes: 201) == "{start}m{end}[0]"
+}
+
+test "the ends of a long name are whole characters, and are escaped" {
+  expect failure_at([:field("\u{85}émé\n")]).path_text(max_name_bytes: 6) == `["\u{85}"..."é\n"]`
 }
 
 test "a report has a line for each failure" {

@@ -63,8 +63,8 @@ fn apply_rule<E: Owned, A, B, T>(a: A, b: B, test: fn(A, B) -> T fails Invalid<E
   reporting<T, E>(() => test(a, b))
 }
 
-spec fn path_to(field: Str?) -> List<Step> {
-  if field is some(name) { [:field(name)] } else { [] }
+spec fn path_to(field: Str?) -> Steps {
+  if field is some(name) { [Frozen.of(:field(name))] } else { [] }
 }
 
 // Joins two fields into one, for a rule that needs more than two:

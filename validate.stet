@@ -48,7 +48,7 @@ spec fn own_error<T, E: Owned>(code: fn() -> T fails Invalid<E> | E) -> E? {
 
 // What a validator has to say about a value that lies at the end of a path.
 spec fn failures_at<T, E: Owned>(
-  path: [Step],
+  path: [Frozen<Step>],
   value: Value,
   validator: Validator<T, E>,
 ) -> Account<E> {

@@ -1,4 +1,4 @@
-// Runs large input through a built program: many rows, and a very wide record.
+// Runs large input through a built program: many rows, a very wide record and a very long name.
 import validate { Value }
 
 type Problem = backward
@@ -33,6 +33,8 @@ fn batch(input: Input) -> List<F64> {
   form.finish().get(rows)
 }
 
+fn tags(input: Input) -> Map<Text, List<Text>> { input.dictionary(field => field.list(Input.text)) }
+
 fn record(start: Int, end: Int) -> Value {
   :record(Map.of_pairs([("start", :int(start)), ("end", :int(end))]))
 }
@@ -63,4 +65,9 @@ fn main() {
 
   wide = Value.record(Map.of_pairs(List.filled_by(field_count, n => ("f{n}", Value.null))))
   confirm(failures(wide, span).size == field_count + 2, "a wide record")
+
+  // As JSON, this is 1.5 MB. A copy of the name for each failure would come to 250 GB.
+  items = Value.list(List.filled(row_count, Value.int(0)))
+  named = failures(:record(Map.of_pairs([("x".repeat(500_000), items)])), tags)
+  confirm(named.size == row_count and named.all(failure => "{failure}".size < 300), "a long name")
 }

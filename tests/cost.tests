@@ -78,6 +78,9 @@ fn cost_of_layers(layers: [Layer], name_size: Size, bad_items: Size) -> Int {
 
 test "more failures cost the same, however long the names above them are" (layers: [Layer; 3]) {
   depth = each(1..=3)
+
+  // The first run in a process allocates a few bytes that later ones don't.
+  _ = cost_of_layers(layers[..depth], 1_000, 1)
   extra = [1_000, 5_000].map(name_size => {
     cost_of_layers(layers[..depth], name_size, 20) - cost_of_layers(layers[..depth], name_size, 10)
   })

@@ -398,13 +398,16 @@ fn outcome(value: Value, shape: Shape, outside: Outside, order: Order) -> (Value
 }
 
 fn findings(report: Invalid<Problem>) -> List<Finding> {
-  report.failures.map(Failure { path, reason } => match reason {
-    :no_match(reports) => Finding {
-      path,
-      reason: :no_match([]),
-      alternatives: reports.map(findings),
+  report.failures.map(Failure { path: steps, reason } => {
+    path = steps.map(step => copy step.value)
+    match reason {
+      :no_match(reports) => Finding {
+        path,
+        reason: :no_match([]),
+        alternatives: reports.map(findings),
+      }
+      else => Finding { path, reason }
     }
-    else => Finding { path, reason }
   })
 }
 

@@ -21,7 +21,7 @@ test "a validator may use a port, and is run once on each value" {
   expect validate.run(names, (input: Input<Taken>) => input.list(free_name)) fails Invalid {
     failures: [failure],
   }
-    and failure.path == [:index(1)]
+    and failure.path is [:index(1)]
     and failure.reason == :custom(Taken { name: "bob" })
   expect Accounts.has.calls.size == 2
 }
