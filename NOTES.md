@@ -10,6 +10,15 @@
 - May `Passed` take the error type? `passed.get` needs it to skip a record when it's asked for an
   outer field that didn't pass, and would otherwise have to crash. So a function that names the type
   has to write `Passed<E>`, even if its rules use only their own record's fields.
+- Should `either` give up on an alternative at its first failure? Here it finds all of them, for the
+  report. So in a validator that calls itself from both alternatives, the time doubles with each
+  level, even on valid input: 550 bytes of JSON, 26 levels deep, take 9 s.
+- Should a report have a limit on its failures, or on the choices that `one_of` lists? Here it has
+  neither, since SPEC.md asks for every failure. 10,000 bad cells with 2,000 choices take 774 MB.
+- Should a form that refuses unknown fields know the field that `tag` checked? Here it doesn't, so it
+  refuses every tagged record unless it asks for the tag too.
+- Does blank text count as left out, as an HTML form sends an empty box? Here it doesn't, so an
+  optional `parse_int` field refuses it.
 
 ## Rules that must always hold
 1. I get a value back only when every check has passed, and I always get one then.
@@ -30,6 +39,7 @@
 ## Other rules
 - A JSON number is an int only if it's written without a fraction or an exponent and fits 64 bits.
   JSON that repeats a name, or has a number too large for a float, is refused.
+- Half of a surrogate pair in JSON, such as `"\ud800"`, is read as U+FFFD.
 - A stock failure never holds or prints the value that was refused.
 - `parse_int` and `parse_float` ignore ASCII spaces around the number. No other check trims.
 - Limits that cross, or a limit that's NaN, refuse every value.

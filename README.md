@@ -138,6 +138,17 @@ A form's failures come in the order that you wrote its fields and rules, and the
 A list's or a dictionary's start with a wrong size, and then follow the input. If no alternative
 passes, that's one `:no_match` failure. It holds a report for each, with paths that go on from its own.
 
+## Large or untrusted input
+- Limit the size of the input itself. A `max` on a list doesn't limit the work or the failures, since
+  every item is still checked.
+- In a validator that calls itself, choose between forms with `tag`. If both sides of an `either` or
+  a `both` go into the same children, the time doubles with each level. Under 1 KB of JSON can then
+  take hours, well inside the default limit on depth.
+- Each failure of `one_of` holds all of its choices. For thousands of them, look the text up in a
+  Set, and fail with an error of your own.
+- `zip` and `passed.get` may copy a field's value, where `rule` only borrows it. So if each row needs
+  a large field further out, give that field straight to `rule`, and zip the row's own.
+
 ## What's proved
 Single values:
 - `bool`, `int`, `float`, `text`, `parse_int` and `parse_float` accept exactly the values within
@@ -168,7 +179,7 @@ fields further out ([any_form.stet](any_form.stet), [any_order.stet](any_order.s
   or null.
 - Skips aside, it reports each check's failures, once, in the order written and under the field's
   name, and then the unknown fields in the input's order.
-- A rule is called once if its fields have passed, whatever else failed, and otherwise never.
+- A rule is run if its fields have passed, whatever else failed, and otherwise never.
 - Any two orders of its checks give the same values, or the same failures in another order.
 - `a.zip(b)` has passed exactly if both have, and holds their values. `passed.get` gives a value
   exactly if that field passed, whichever form it's from.
@@ -184,8 +195,9 @@ field's validator as given, and leave out rules on a `zip`, and nested validator
 field of the same form.
 
 **Only tested:** reordering at several levels at once, inside `both`, or with what those laws leave
-out; which record a skip is reported at; reading JSON; and printing. tests/model.tests compares
-generated, nested validators with a plain model, and runs them in reverse and random orders.
+out; that a rule or a validator is called only once; which record a skip is reported at; reading
+JSON; printing; and what a report costs. tests/model.tests compares generated, nested validators with
+a plain model, and runs them in reverse and random orders.
 test/misuse.sh shows that a form which isn't finished doesn't compile.
 
 **Checked at run time:** a validator that calls itself uses stack for each level of its input, and
