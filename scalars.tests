@@ -68,6 +68,21 @@ test "a choice is a word or one of the user's cases" {
   expect complaints("1", input => input.one_of(Plan.all)) == ["must be text"]
 }
 
+fn codes(count: Size) -> List<Text> { List.filled_by(count, index => "T{index + 1}") }
+
+test "a failure lists the first 20 choices, and counts the rest" {
+  listed = "must be one of T1, T2, T3, T4, T5, T6, T7, T8, T9, T10, "
+    + "T11, T12, T13, T14, T15, T16, T17, T18, T19, T20"
+  expect complaints(`"x"`, input => input.one_of(codes(20))) == [listed]
+  expect complaints(`"x"`, input => input.one_of(codes(21))) == ["{listed}, or 1 more"]
+  expect complaints(`"x"`, input => input.one_of(codes(2_000))) == ["{listed}, or 1980 more"]
+}
+
+test "a choice is accepted whether or not a failure would list it" {
+  code = each("T1", "T20", "T21", "T2000")
+  expect raw(:text(code)).one_of(codes(2_000)) == code
+}
+
 test "any number that's printed is parsed back" (whole: Int, number: F64) {
   expect raw(:text("{whole}")).parse_int() == whole
   if number.is_finite() { expect raw(:text("{number}")).parse_float() == number }
