@@ -28,12 +28,17 @@ pub type Reason<E: Owned> =
   | too_long(max: Int)
   | too_few(min: Int)
   | too_many(max: Int)
-  | not_one_of(choices: List<Text>)
+  | not_one_of(choices: ListedChoices)
   // What each alternative found wrong. Those paths go on from where this failure's path ends.
   | no_match(alternatives: List<Invalid<E>>)
   // A check couldn't run, since a field that it needs didn't pass. The distance is how many other
   // skipped checks lie between it and the failure that caused them.
   | skipped(distance: Int)
+
+// A report may have a failure for each of thousands of cells, so none may hold every choice.
+pub type ListedChoices = List<Text> where it.size <= max_listed_choices
+
+pub const max_listed_choices = 20
 
 pub table Kind | description: Str {
   bool         | "true or false"

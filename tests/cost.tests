@@ -87,3 +87,24 @@ test "more failures cost the same, however long the names above them are" (layer
 
   expect extra[0] == extra[1]
 }
+
+// Returns how many bytes it takes to hold and print one failure. It measures a copy, to leave out
+// what the search for a match allocates and frees.
+fn cost_of_choices(count: Size) -> Int {
+  codes = List.filled_by(count, index => "T{index + 1}")
+  _ = validate.run(:text("x"), (input: Input<Problem>) => input.one_of(codes)) catch report {
+    return sim.bytes_allocated(() => {
+      held = [copy report]
+      expect not "{held[0]}".is_empty()
+    })
+  }
+
+  panic("it passed")
+}
+
+type ChoiceCount = Int where 20 < it <= 10_000
+
+test "more choices than 20 cost a failure only the words that count them" (count: ChoiceCount) {
+  // Those words are copied a few times on their way into the report's text.
+  expect cost_of_choices(count) <= cost_of_choices(20) + 100
+}
