@@ -13,8 +13,7 @@
 - Should `either` give up on an alternative at its first failure? Here it finds all of them, for the
   report. So in a validator that calls itself from both alternatives, the time doubles with each
   level, even on valid input: 550 bytes of JSON, 26 levels deep, take 9 s.
-- Should a report have a limit on its failures, or on the choices that `one_of` lists? Here it has
-  neither, since SPEC.md asks for every failure. 10,000 bad cells with 2,000 choices take 774 MB.
+- Should a report have a limit on its failures? Here it has none, since SPEC.md asks for every one.
 - Should a form that refuses unknown fields know the field that `tag` checked? Here it doesn't, so it
   refuses every tagged record unless it asks for the tag too.
 - Does blank text count as left out, as an HTML form sends an empty box? Here it doesn't, so an
@@ -35,6 +34,8 @@
 9. A record that holds a skipped rule hasn't passed, and nor has anything that contains it.
 10. What a failure costs to hold or to print doesn't grow with the length of the names above it.
 11. A stock failure prints as one line, whatever the input holds.
+12. What a failure costs to hold or to print doesn't grow with the number of choices beyond 20, apart
+    from the count's digits.
 
 ## Other rules
 - A JSON number is an int only if it's written without a fraction or an exponent and fits 64 bits.

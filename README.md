@@ -134,6 +134,9 @@ A name of more than 200 bytes is printed by its two ends, unless you give `path_
 `max_name_bytes`. Control characters in a name or a choice are printed as escapes. Your own errors
 are printed as you word them, so escape any input that you put in one.
 
+A failure of `one_of` is `:not_one_of(choices, more)`. It holds the first 20 choices and how many more
+there are, so its line may end as in `T19, T20, or 1980 more`.
+
 A form's failures come in the order that you wrote its fields and rules, and then any unknown fields.
 A list's or a dictionary's start with a wrong size, and then follow the input. If no alternative
 passes, that's one `:no_match` failure. It holds a report for each, with paths that go on from its own.
@@ -144,8 +147,8 @@ passes, that's one `:no_match` failure. It holds a report for each, with paths t
 - In a validator that calls itself, choose between forms with `tag`. If both sides of an `either` or
   a `both` go into the same children, the time doubles with each level. Under 1 KB of JSON can then
   take hours, well inside the default limit on depth.
-- Each failure of `one_of` holds all of its choices. For thousands of them, look the text up in a
-  Set, and fail with an error of your own.
+- `one_of` tries its choices in turn, so its time grows with their number. If that's too slow, look
+  the text up in a Set, and fail with an error of your own.
 - `zip` and `passed.get` may copy a field's value, where `rule` only borrows it. So if each row needs
   a large field further out, give that field straight to `rule`, and zip the row's own.
 
@@ -156,7 +159,7 @@ Single values:
   `to_float`.
 - `one_of` accepts exactly the text that a choice prints as, and returns the first such choice.
 - Each of those refuses with one failure: the kind that it expected, the limit that was missed, or
-  the choices.
+  the first 20 choices and the number of the rest.
 - Your own error comes out of `run`, or of a rule, as one `:custom` failure that holds it.
   `ensure_all` reports the problem beside each false condition, in order, and passes if there's
   none.

@@ -28,7 +28,8 @@ pub type Reason<E: Owned> =
   | too_long(max: Int)
   | too_few(min: Int)
   | too_many(max: Int)
-  | not_one_of(choices: ListedChoices)
+  // The first choices, and how many more there are.
+  | not_one_of(choices: ListedChoices, more: Size)
   // What each alternative found wrong. Those paths go on from where this failure's path ends.
   | no_match(alternatives: List<Invalid<E>>)
   // A check couldn't run, since a field that it needs didn't pass. The distance is how many other
@@ -163,7 +164,10 @@ Reason<E: Owned + Shown> is Shown {
       :too_long(max) => "must have at most {max.with_noun("character", "characters")}"
       :too_few(min) => "must have at least {min.with_noun("item", "items")}"
       :too_many(max) => "must have at most {max.with_noun("item", "items")}"
-      :not_one_of(choices) => "must be one of {printable(choices.join(", "))}"
+      :not_one_of(choices, more) => {
+        listed = "must be one of {printable(choices.join(", "))}"
+        if more == 0 { listed } else { "{listed}, or {more} more" }
+      }
       :skipped(_) => "a check couldn't run"
       :no_match(alternatives) => {
         accounts = alternatives.map(report => "({report.lines().join("; ")})")

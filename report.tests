@@ -25,7 +25,7 @@ test "nor can a name hold a Unicode line break, or anything that a terminal acts
 }
 
 test "a choice can't start a new line" {
-  expect "{Invalid<Problem>.new(:not_one_of(["a\nb: is required", "c"]))}"
+  expect "{Invalid<Problem>.new(:not_one_of(["a\nb: is required", "c"], 0))}"
     == `must be one of a\u{a}b: is required, c`
 }
 
@@ -43,7 +43,7 @@ test "that holds for each unsafe character, wherever a failure has text" {
     char = Char.of(u32(code)) else continue
     if not char.is_unsafe_to_print() { continue }
     named = Invalid<Problem>.new(:missing).under(:field("a{char}"))
-    chosen = Invalid<Problem>.new(:not_one_of(["a{char}"]))
+    chosen = Invalid<Problem>.new(:not_one_of(["a{char}"], 1))
     expect is_one_safe_line(named) and is_one_safe_line(chosen)
     expect is_one_safe_line(Invalid<Problem>.new(:no_match([named, chosen])))
   }

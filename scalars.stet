@@ -148,7 +148,7 @@ spec fn float_in(value: Value) -> F64? {
 }
 
 // Returns the first choice that prints as the given text, as in `one_of(["mg", "g"])`, or
-// `one_of(Plan.all)` for a variant.
+// `one_of(Plan.all)` for a variant. A failure lists only the first 20, and counts the rest.
 pub fn Input.one_of<E: Owned, T: Shown + Copy>(self, choices: [T]) -> T fails Invalid<E> {
   claim succeeds == (@value is :text(text) and any choice in choices { "{choice}" == text })
   claim if succeeds and @value is :text(text) {
@@ -158,9 +158,10 @@ pub fn Input.one_of<E: Owned, T: Shown + Copy>(self, choices: [T]) -> T fails In
 
   claim if fails report and @value is not :text(_) { report.says_only(:expected(:text)) }
   claim if fails report and @value is :text(_) {
-    report.failures is [Failure { path: [], reason: :not_one_of(names) }]
-      and names.size == choices.size
-      and every i, choice in choices { names[i] == "{choice}" }
+    report.failures is [Failure { path: [], reason: :not_one_of(names, more) }]
+      and names.size == min(choices.size, 20)
+      and names.size + more == choices.size
+      and every i, name in names { name == "{choices[i]}" }
   }
 
   text = @text()
@@ -168,5 +169,6 @@ pub fn Input.one_of<E: Owned, T: Shown + Copy>(self, choices: [T]) -> T fails In
     if "{choice}" == text { return choice }
   }
 
-  fail Invalid<E>.new(:not_one_of(choices.map(choice => "{choice}")))
+  listed = choices.first_items(max_listed_choices).map(choice => "{choice}")
+  fail Invalid<E>.new(:not_one_of(listed, choices.size - listed.size))
 }

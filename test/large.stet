@@ -1,4 +1,5 @@
-// Runs large input through a built program: many rows, a very wide record and a very long name.
+// Runs large input through a built program: many rows, a very wide record, a very long name and
+// thousands of choices.
 import validate { Value }
 
 type Problem = backward
@@ -51,6 +52,18 @@ fn confirm(holds: Bool, what: Str) {
   if not holds { panic("wrong answer for {what}") }
 }
 
+fn confirm_wrong_codes() {
+  codes = List.filled_by(2_000, index => "T{index + 1}")
+  cells = Value.list(List.filled(10_000, Value.text("x")))
+  wrong = failures(cells, input => input.list(cell => cell.one_of(codes)))
+  confirm(wrong.size == 10_000, "a wrong column of codes")
+
+  listed = codes[..20].join(", ")
+  for row, failure in wrong {
+    confirm("{failure}" == "[{row}]: must be one of {listed}, or 1980 more", "a wrong code")
+  }
+}
+
 fn main() {
   good = Value.list(List.filled_by(row_count, row => record(row, row + 1)))
   confirm(validate.run(good, spans).sum() == row_count, "good rows")
@@ -70,4 +83,6 @@ fn main() {
   items = Value.list(List.filled(row_count, Value.int(0)))
   named = failures(:record(Map.of_pairs([("x".repeat(500_000), items)])), tags)
   confirm(named.size == row_count and named.all(failure => "{failure}".size < 300), "a long name")
+
+  confirm_wrong_codes()
 }

@@ -102,9 +102,11 @@ fn cost_of_choices(count: Size) -> Int {
   panic("it passed")
 }
 
-type ChoiceCount = Int where 20 < it <= 10_000
+type Unlisted = Int where 1 <= it <= 10_000
 
-test "more choices than 20 cost a failure only the words that count them" (count: ChoiceCount) {
-  // Those words are copied a few times on their way into the report's text.
-  expect cost_of_choices(count) <= cost_of_choices(20) + 100
+test "more choices than 20 cost a failure only the digits that count them" (more: Unlisted) {
+  least_with_those_digits = 10.pow("{more}".size - 1)
+
+  _ = cost_of_choices(21)  // The first run allocates more, as above.
+  expect cost_of_choices(20 + more) == cost_of_choices(20 + least_with_those_digits)
 }
