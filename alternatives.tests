@@ -48,3 +48,79 @@ test "a tag chooses the alternative, and only that one's failures are reported" 
   expect complaints(`{"by": "fax", "to": 1}`, tagged_contact) == ["by: must be one of phone, mail"]
   expect complaints(`{"to": 1}`, tagged_contact) == ["by: is required"]
 }
+
+data Payment { kind: Text, amount: Int, payer: Text? }
+
+fn payer(input: Raw) -> Text {
+  var form = input.record(unknown_fields: :refuse)
+  name = form.field("name", Input.text)
+  form.finish().get(name)
+}
+
+fn payment_form(input: Raw, kind: Str) -> Payment {
+  var form = input.record(unknown_fields: :refuse)
+  amount = form.field("amount", field => field.int(min: 1))
+  payer = form.optional("payer", payer)
+  passed = form.finish()
+  Payment { kind, amount: passed.get(amount), payer: passed.get(payer) }
+}
+
+fn payment(input: Raw) -> Payment {
+  kind = input.tag("kind", field => field.one_of(["card", "cash"]))
+  payment_form(input, kind)
+}
+
+test "the form that a tag chooses knows the tag's field" {
+  expect run(parse(`{"kind": "card", "amount": 5}`), payment)
+    == Payment { kind: "card", amount: 5, payer: none }
+  expect complaints(`{"kind": "gift", "tip": 1}`, payment) == ["kind: must be one of card, cash"]
+}
+
+test "other fields are still unknown, and so is the tag's name in a record inside" {
+  source = `{"tip": 1, "kind": "cash", "amount": 0, "payer": {"name": "Bo", "kind": "card"}}`
+  expect complaints(source, payment)
+    == ["amount: must be at least 1", "payer.kind: isn't a known field", "tip: isn't a known field"]
+}
+
+fn amount_only(input: Raw) -> Int {
+  var form = input.record(unknown_fields: :refuse)
+  amount = form.field("amount", Input.int)
+  form.finish().get(amount)
+}
+
+test "the other side of both doesn't know a tag that it didn't check" {
+  source = `{"kind": "card", "amount": 5}`
+  unknown: List<Text> = ["kind: isn't a known field"]
+  expect complaints(source, input => input.both(payment, amount_only)) == unknown
+  expect complaints(source, input => input.both(amount_only, payment)) == unknown
+}
+
+test "nor does another alternative" {
+  lines = complaints(`{"kind": "card", "amount": 0}`, input => {
+    input.either(same => payment(same).amount, amount_only)
+  })
+
+  expect lines
+    == ["matches no alternative: (amount: must be at least 1) or (kind: isn't a known field)"]
+}
+
+// Returns how many filters there are.
+fn filter(input: Raw) -> Int {
+  _ = input.tag("op", field => field.one_of(["and", "or"]))
+  var form = input.record(unknown_fields: :refuse)
+  args = form.field("args", field => field.list(filter))
+  1 + form.finish().get(args).sum()
+}
+
+fn nested_filters(innermost_op: Str) -> Text {
+  `{"op": "and", "args": [`.repeat(44)
+    + "\{\"op\": \"{innermost_op}\", \"args\": []}"
+    + "]}".repeat(44)
+}
+
+// If the work doubled with each level, this would never end.
+test "a validator that chooses by a tag can call itself 45 levels deep" {
+  expect run(parse(nested_filters("or")), filter) == 45
+  expect complaints(nested_filters("xor"), filter)
+    == ["{"args[0].".repeat(44)}op: must be one of and, or"]
+}
