@@ -6,6 +6,7 @@ import validate { Failure, Field, Input, Invalid, Reason, Step, Value }
 
 type Problem = odd | unequal
 type Name = a | b | c
+type TagName = kind | version | a  // A form may ask for the last as a field too.
 
 type Shape =
   | even
@@ -15,8 +16,8 @@ type Shape =
   | either(Shape, Shape)
   | both(Shape, Shape)
   | record(checks: List<Check>, is_strict: Bool)
-  // A record whose field "tag" chooses how it's checked.
-  | tagged(tag: Shape, if_zero: Shape, otherwise: Shape)
+  // A record with a field that chooses how it's checked.
+  | tagged(tag: Tag, if_zero: Shape, otherwise: Shape)
   // A record of two fields. Everything inside the body may need the head.
   | headed(head: Shape, body: Shape)
   // A record whose value is a field further out, which it gets with no rule.
@@ -24,6 +25,7 @@ type Shape =
 
 type Check = member(Member) | rule(Rule)
 
+data Tag { name: TagName, shape: Shape }
 data Member { name: Name, shape: Shape, is_optional: Bool }
 
 // The first two fields have to be equal. The rule's value is the third, if there's one to zip with,
@@ -77,9 +79,10 @@ fn validated(input: Input<Problem>, shape: Shape, outer: [Field<Value?>], order:
       :list(if turns[0] == 0 { [a, b] } else { [b, a] })
     }
     :record(checks, is_strict) => validated_record(input, checks, is_strict, outer, order)
-    :tagged(tag_shape, if_zero, otherwise) => {
-      tag = input.tag("tag", part => validated(part, tag_shape, outer, order))
-      :list([tag, validated(input, if tag == :int(0) { if_zero } else { otherwise }, outer, order)])
+    :tagged(tag, if_zero, otherwise) => {
+      kind = input.tag(tag.name.name, part => validated(part, tag.shape, outer, order))
+      chosen = if kind == :int(0) { if_zero } else { otherwise }
+      :list([kind, validated(input, chosen, outer, order)])
     }
     :headed(head_shape, body_shape) => {
       var form = input.record()
@@ -169,7 +172,15 @@ data Found {
 data Known { outcome: Value??, is_outside: Bool = false }
 
 // Returns the checked value, or else none, having added what's wrong or was skipped to `found`.
-fn model(value: Value, shape: Shape, outer: [Known], path: [Step], edit found: Found) -> Value? {
+// `tags` names the fields of this very value that led to the shape's being chosen.
+fn model(
+  value: Value,
+  shape: Shape,
+  outer: [Known],
+  path: [Step],
+  edit found: Found,
+  tags: [TagName] = [],
+) -> Value? {
   before = (found.failures.size, found.skip_count)
   made: Value? = match (shape, value) {
     (:even, :int(number)) => if number % 2 == 0 {
@@ -179,7 +190,7 @@ fn model(value: Value, shape: Shape, outer: [Known], path: [Step], edit found: F
     }
     (:even, _) => refused(path, :expected(:int), edit found)
     (:optional(_), :null) => Value.null
-    (:optional(inner), _) => model(value, inner, outer, path, edit found)
+    (:optional(inner), _) => model(value, inner, outer, path, edit found, tags)
     (:list(inner), :list(items)) => {
       if items.size > max_items { _ = refused(path, :too_many(max_items), edit found) }
       var kept = List<Value>()
@@ -204,11 +215,12 @@ fn model(value: Value, shape: Shape, outer: [Known], path: [Step], edit found: F
       Value.record(kept)
     }
     (:record(checks, is_strict), :record(given)) =>
-      model_record(given, checks, is_strict, outer, path, edit found)
-    (:tagged(tag_shape, if_zero, otherwise), :record(given)) => {
-      tag = try (model_field(given, "tag", tag_shape, outer, path, edit found).outcome else none)
-      chosen = if tag == :int(0) { if_zero } else { otherwise }
-      Value.list([tag, try model(value, chosen, outer, path, edit found)])
+      model_record(given, checks, is_strict, tags, outer, path, edit found)
+    (:tagged(tag, if_zero, otherwise), :record(given)) => {
+      field = model_field(given, tag.name.name, tag.shape, outer, path, edit found)
+      kind = try (field.outcome else none)
+      chosen = if kind == :int(0) { if_zero } else { otherwise }
+      Value.list([kind, try model(value, chosen, outer, path, edit found, tags + [tag.name])])
     }
     (:headed(head_shape, body_shape), :record(given)) => {
       head = model_field(given, "head", head_shape, outer, path, edit found)
@@ -226,9 +238,9 @@ fn model(value: Value, shape: Shape, outer: [Known], path: [Step], edit found: F
       var alternatives = List<List<Finding>>()
       for alternative in [first, second] {
         var aside = Found {}
-        _ = model(value, alternative, outer, [], edit aside)
+        _ = model(value, alternative, outer, [], edit aside, tags)
         match aside.failures {
-          [] => return model(value, alternative, outer, path, edit found)
+          [] => return model(value, alternative, outer, path, edit found, tags)
           [only] if only.path.is_empty() and only.reason is :no_match(_) =>
             alternatives.extend(only.alternatives)
           else => alternatives.push(aside.failures)
@@ -239,8 +251,8 @@ fn model(value: Value, shape: Shape, outer: [Known], path: [Step], edit found: F
       none
     }
     (:both(first, second), _) => {
-      a = model(value, first, outer, path, edit found)
-      b = model(value, second, outer, path, edit found)
+      a = model(value, first, outer, path, edit found, tags)
+      b = model(value, second, outer, path, edit found, tags)
       Value.list([try a, try b])
     }
   }
@@ -252,6 +264,7 @@ fn model_record(
   given: Map<Text, Value>,
   checks: [Check],
   is_strict: Bool,
+  tags: [TagName],
   outer: [Known],
   path: [Step],
   edit found: Found,
@@ -275,6 +288,7 @@ fn model_record(
 
   for name, _ in given {
     if is_strict
+        and not tags.any(tag => tag.name == name)
         and not checks.any(check => check is :member(member) and member.name.name == name) {
       _ = refused(path + [:field(name)], :unknown_field, edit found)
     }
@@ -344,6 +358,7 @@ fn input_for(shape: Shape, edit rng: random.Rng) -> Value {
     :record(checks, _) => {
       var fields = Map<Text, Value>()
       if rng.below(4) == 0 { fields["extra"] = :null }
+      if rng.below(8) == 0 { fields["kind"] = :int(0) }
       for check in checks.reversed() {
         :member(member) = check else continue
         if rng.below(8) > 0 { fields[member.name.name] = input_for(member.shape, edit rng) }
@@ -351,11 +366,11 @@ fn input_for(shape: Shape, edit rng: random.Rng) -> Value {
 
       :record(fields)
     }
-    :tagged(tag_shape, if_zero, otherwise) => {
-      tag = input_for(tag_shape, edit rng)
-      rest = input_for(if tag == :int(0) { if_zero } else { otherwise }, edit rng)
+    :tagged(tag, if_zero, otherwise) => {
+      kind = input_for(tag.shape, edit rng)
+      rest = input_for(if kind == :int(0) { if_zero } else { otherwise }, edit rng)
       var fields = if rest is :record(given) { copy given } else { Map<Text, Value>() }
-      if rng.below(8) > 0 { fields["tag"] = tag }
+      if rng.below(8) > 0 { fields[tag.name.name] = kind }
       :record(fields)
     }
     :headed(head, body) => :record(Map.of_pairs([
@@ -486,7 +501,7 @@ fn shape_with_skips(depth: Int, edit rng: random.Rng) -> Shape {
     2 => :either(first, second)
     3 => :both(first, second)
     4 => :headed(first, second)
-    5 => :tagged(first, second, second)
+    5 => :tagged(Tag { name: :kind, shape: first }, second, second)
     else => {
       var checks: List<Check> = [
         :member(Member { name: :b, shape: first, is_optional: false }),
@@ -518,5 +533,35 @@ test "both hold where many checks need fields further out" (outside: Outside, se
     value = input_for(shape, edit rng)
     expect_as_modeled(value, shape, outside)
     expect_same_reordered(value, shape, outside, edit rng)
+  }
+}
+
+// Nor do they often have tags above, beside and around forms that refuse unknown fields.
+fn shape_with_tags(depth: Int, edit rng: random.Rng) -> Shape {
+  if depth == 0 { return :record([], true) }
+
+  first = shape_with_tags(rng.below(depth), edit rng)
+  second = shape_with_tags(depth - 1, edit rng)
+  match rng.below(10) {
+    0 => :optional(second)
+    1 => :list(second)
+    2 => :dictionary(second)
+    3 => :either(first, second)
+    4 => :both(first, second)
+    5 => :record(
+      [:member(Member { name: :b, shape: second, is_optional: rng.below(2) == 0 })],
+      true,
+    )
+    else => :tagged(Tag { name: TagName.all[rng.below(3)], shape: :even }, first, second)
+  }
+}
+
+test "a form knows just the tags that chose it" (seed: u64) {
+  var rng = random.new(seed)
+  for _ in 0..30 {
+    shape = shape_with_tags(1 + rng.below(4), edit rng)
+    value = input_for(shape, edit rng)
+    expect_as_modeled(value, shape, :passed)
+    expect_same_reordered(value, shape, :passed, edit rng)
   }
 }
