@@ -14,8 +14,6 @@
   report. So in a validator that calls itself from both alternatives, the time doubles with each
   level, even on valid input: 550 bytes of JSON, 26 levels deep, take 9 s.
 - Should a report have a limit on its failures? Here it has none, since SPEC.md asks for every one.
-- Should a form that refuses unknown fields know the field that `tag` checked? Here it doesn't, so it
-  refuses every tagged record unless it asks for the tag too.
 - Does blank text count as left out, as an HTML form sends an empty box? Here it doesn't, so an
   optional `parse_int` field refuses it.
 
@@ -36,6 +34,8 @@
 11. A stock failure prints as one line, whatever the input holds.
 12. What a failure costs to hold or to print doesn't grow with the number of choices beyond 20, apart
     from the count's digits.
+13. A form that a tag chose with `tagged`, and that refuses unknown fields, refuses exactly those that
+    neither it nor that tag asked for. If several tags led to it, it knows them all.
 
 ## Other rules
 - A JSON number is an int only if it's written without a fraction or an exponent and fits 64 bits.
@@ -45,6 +45,8 @@
 - `parse_int` and `parse_float` ignore ASCII spaces around the number. No other check trims.
 - Limits that cross, or a limit that's NaN, refuse every value.
 - An optional field that's left out has passed, so a rule that needs it runs, and is given none.
+- A tag's field stays in its record. A form may ask for it again, and `dictionary` checks it like any
+  other entry.
 - Two checks that find the same fault each report it, as when `both` is given two validators of text
   and the value is a number.
 - If several records need a failed field outside the value, "a check couldn't run" is reported at

@@ -78,10 +78,11 @@ has to handle their failures itself.
 | `list(v, min, max)` | A list of what `v` accepts |
 | `dictionary(v, min, max)` | A record with any names, as a Map |
 | `either(a, b)` | What `a` accepts, or if `a` refuses it, what `b` does. Nest it for more |
-| `tag(name, v)` | A record whose field `name` says what form it takes. `match` on the result |
+| `tagged(name, v)` | A record whose field `name` says what form it takes. `match` on the result's `tag`, and give its `input()` to that form |
+| `tag(name, v)` | The same, but returns only the tag, so no form knows of it |
 | `both(a, b)` | What both validators accept, as a pair |
 | `ensure_all([(condition, problem), …])` | Anything, if every condition is true |
-| `record()` | A record, and starts a form. `record(unknown_fields: :refuse)` also reports each field that this form doesn't ask for, even a tag |
+| `record()` | A record, and starts a form. `record(unknown_fields: :refuse)` also reports each field that this form doesn't ask for, apart from a tag that it knows |
 
 Limits are inclusive, and you can leave any out. For a check of your own, `input.value` is the raw
 Value.
@@ -95,6 +96,21 @@ Value.
 
 A validator that could return or fail between `record()` and `finish()` doesn't compile, so failures
 can't be lost that way.
+
+### Tagged records
+```stet
+fn check_payment(input: Input) -> Payment {
+  payment = input.tagged("kind", field => field.one_of(Kind.all))
+  match payment.tag {
+    :card => check_card(payment.input())
+    :cash => check_cash(payment.input())
+  }
+}
+```
+A form that starts from `payment.input()` knows the field "kind", so it can refuse unknown fields and
+never mention the tag. That carries through `either`, `both`, `optional` and a further `tagged` on
+that input. The name is still unknown in a record inside it, and to a form that starts from the
+original `input` or from a new `run`.
 
 ### Fields further out
 A rule may need a field of any record around it:
@@ -144,7 +160,7 @@ passes, that's one `:no_match` failure. It holds a report for each, with paths t
 ## Large or untrusted input
 - Limit the size of the input itself. A `max` on a list doesn't limit the work or the failures, since
   every item is still checked.
-- In a validator that calls itself, choose between forms with `tag`. If both sides of an `either` or
+- In a validator that calls itself, choose between forms with `tagged`. If both sides of an `either` or
   a `both` go into the same children, the time doubles with each level. Under 1 KB of JSON can then
   take hours, well inside the default limit on depth.
 - `one_of` tries its choices in turn, so its time grows with their number. If that's too slow, look

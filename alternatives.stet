@@ -8,36 +8,35 @@ part of validate
 // is skipped too, and no later alternative is tried.
 //
 // Both may go through the whole value, so in a recursive validator the time can double with each
-// level. Use `tag` there if a field says which form it is.
+// level. Use `tagged` there if a field says which form it is.
 pub fn Input.either<E: Owned, T>(self, first: Validator<T, E>, second: Validator<T, E>) -> T
     fails Invalid<E> {
-  spec is_first_skipped = run<T, E>(@value, first) fails one and one.is_skip()
-  spec is_second_skipped = run<T, E>(@value, second) fails other and other.is_skip()
+  spec is_first_skipped = @pass_to<T>(first) fails one and one.is_skip()
+  spec is_second_skipped = @pass_to<T>(second) fails other and other.is_skip()
 
   claim succeeds
-    == (run<T, E>(@value, first) succeeds
-      or (not is_first_skipped and run<T, E>(@value, second) succeeds))
+    == (@pass_to<T>(first) succeeds or (not is_first_skipped and @pass_to<T>(second) succeeds))
   claim if fails report { report.is_skip() == (is_first_skipped or is_second_skipped) }
   claim if succeeds {
-    if run<T, E>(@value, first) succeeds {
-      identical(result, run<T, E>(@value, first))
+    if @pass_to<T>(first) succeeds {
+      identical(result, @pass_to<T>(first))
     } else {
-      identical(result, run<T, E>(@value, second))
+      identical(result, @pass_to<T>(second))
     }
   }
 
-  claim if fails report and run<T, E>(@value, first) fails one {
+  claim if fails report and @pass_to<T>(first) fails one {
     if one.is_skip() {
       identical(report, one)
     } else {
-      run<T, E>(@value, second) fails other
+      @pass_to<T>(second) fails other
         and if other.is_skip() { identical(report, other) } else { is_no_match(report, one, other) }
     }
   }
 
-  run<T, E>(@value, first) catch first_report {
+  @pass_to<T>(first) catch first_report {
     if first_report.is_skip() { fail first_report }
-    run<T, E>(@value, second) catch second_report {
+    @pass_to<T>(second) catch second_report {
       if second_report.is_skip() { fail second_report }
       var alternatives = first_report.into_alternatives()
       alternatives.append(second_report.into_alternatives())
@@ -68,6 +67,8 @@ spec fn tried_in<E: Owned>(report: Invalid<E>) -> List<Invalid<E>> {
 
 // Checks the one field that says which form a record takes, for the caller to `match` on. It fails
 // at once if that field is bad, since nothing then says how to check the others.
+//
+// This leaves the input as it was, so use `tagged` if a form may refuse unknown fields.
 pub fn Input.tag<E: Owned, T>(self, name: Str, validator: Validator<T, E>) -> T fails Invalid<E> {
   claim succeeds
     == (@value is :record(fields)
@@ -89,3 +90,17 @@ pub fn Input.tag<E: Owned, T>(self, name: Str, validator: Validator<T, E>) -> T 
   tag = form.field<T>(name, validator)
   form.finish().get(tag)
 }
+
+// Like `tag`, but also gives an input for the form that's chosen, which then knows the tag's field:
+//
+//     payment = input.tagged("kind", field => field.one_of(Kind.all))
+//     match payment.tag { :card => check_card(payment.input()); … }
+pub fn Input.tagged<E: Owned, T>(self, name: Str, validator: Validator<T, E>) -> Tagged<T, E>
+    fails Invalid<E> {
+  Tagged { tag: @tag<T>(name, validator), value: @value, names: @tags + [name] }
+}
+
+// A record whose tag has passed. `names` has the name of that tag, and of any that led to it.
+pub type Tagged<T, E: Owned> { pub readonly tag: T, value: read Value, names: List<Str> }
+
+pub fn Tagged.input(self) -> Input<E> { Input { value: @value, tags: @names } }

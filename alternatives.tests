@@ -66,8 +66,8 @@ fn payment_form(input: Raw, kind: Str) -> Payment {
 }
 
 fn payment(input: Raw) -> Payment {
-  kind = input.tag("kind", field => field.one_of(["card", "cash"]))
-  payment_form(input, kind)
+  tagged = input.tagged("kind", field => field.one_of(["card", "cash"]))
+  payment_form(tagged.input(), tagged.tag)
 }
 
 test "the form that a tag chooses knows the tag's field" {
@@ -104,10 +104,33 @@ test "nor does another alternative" {
     == ["matches no alternative: (amount: must be at least 1) or (kind: isn't a known field)"]
 }
 
+test "a tag is known to every form that it leads to on the same record" {
+  expect complaints(`{"kind": "card", "version": 2, "amount": 5}`, input => {
+    once = input.tagged("kind", Input.text)
+    twice = once.input().tagged("version", Input.int)
+    twice.input().both(same => same.either(even, amount_only), same => same.optional(amount_only))
+  }).is_empty()
+}
+
+fn unit_of(input: Raw) -> Str {
+  var form = input.record(unknown_fields: :refuse)
+  unit = form.field("unit", field => field.one_of(["mg", "g"]))
+  form.finish().get(unit)
+}
+
+fn tagged_unit(input: Raw) -> Str {
+  tagged = input.tagged("kind", field => field.one_of(["mass"]))
+  unit_of(tagged.input())
+}
+
+test "the form that a tag chooses may return a borrow" {
+  expect run(parse(`{"kind": "mass", "unit": "g"}`), tagged_unit) == "g"
+}
+
 // Returns how many filters there are.
 fn filter(input: Raw) -> Int {
-  _ = input.tag("op", field => field.one_of(["and", "or"]))
-  var form = input.record(unknown_fields: :refuse)
+  tagged = input.tagged("op", field => field.one_of(["and", "or"]))
+  var form = tagged.input().record(unknown_fields: :refuse)
   args = form.field("args", field => field.list(filter))
   1 + form.finish().get(args).sum()
 }

@@ -3,15 +3,15 @@ part of validate
 
 // Returns none for null, and gives anything else to the validator.
 pub fn Input.optional<E: Owned, T>(self, validator: Validator<T, E>) -> T? fails Invalid<E> {
-  claim succeeds == (@value is :null or run<T, E>(@value, validator) succeeds)
+  claim succeeds == (@value is :null or @pass_to<T>(validator) succeeds)
   claim if succeeds { (result is none) == (@value is :null) }
-  claim if succeeds and result is some(made) { identical(made, run<T, E>(@value, validator)) }
+  claim if succeeds and result is some(made) { identical(made, @pass_to<T>(validator)) }
   claim if fails report {
-    run<T, E>(@value, validator) fails inner and identical(report, inner)
+    @pass_to<T>(validator) fails inner and identical(report, inner)
   }
 
   if @value is :null { return none }
-  some(run<T, E>(@value, validator))
+  some(@pass_to<T>(validator))
 }
 
 // Checks the size of a list, and then every item, even if the size was wrong.

@@ -12,7 +12,7 @@ part of validate
 pub unique type Form<E: Owned> {
   fields: read Map<Text, Value>,
   unknown_fields: UnknownFields,
-  // The names that were asked for. They're only kept if the others are to be refused.
+  // The tags, and the names that were asked for. They're only kept if the others are to be refused.
   known: Set<Text>,
   // These include every skipped check, until `finish` leaves out those that needn't be reported.
   failures: List<Failure<E>>,
@@ -35,14 +35,20 @@ pub fn Input.record(self, unknown_fields: UnknownFields = :ignore) -> Form<E> fa
   claim succeeds == (@value is :record(_))
   claim if succeeds { result.failures.is_empty() }
   claim if succeeds and @value is :record(fields) {
-    identical(result.fields, fields)
-      and every name, _ in fields { result.would_refuse(name) == (unknown_fields == :refuse) }
+    identical(result.fields, fields) and every name, _ in fields {
+      result.would_refuse(name) == (unknown_fields == :refuse and not @has_tag(name))
+    }
   }
 
   claim if fails report { report.says_only(:expected(:record)) }
 
   :record(fields) = @value else fail Invalid<E>.new(:expected(:record))
-  Form { fields, unknown_fields, known: Set(), failures: [] }
+  var known = Set<Text>()
+  if unknown_fields == :refuse {
+    for name in @tags { known.add(name) }
+  }
+
+  Form { fields, unknown_fields, known, failures: [] }
 }
 
 // Checks a field that has to be there.
@@ -207,6 +213,8 @@ internal spec fn Form.unknown_among(self, entries: [MapEntry<Text, Value>]) -> A
 internal spec fn Form.found(self) -> List<Failure<E>> { @failures }
 
 internal spec fn Form.given(self) -> Map<Text, Value> { @fields }
+
+internal spec fn Input.has_tag(self, name: Str) -> Bool { @tags.has(name) }
 
 internal spec fn Field.state(self) -> (T?, Int) { (@value, @distance) }
 

@@ -5,25 +5,23 @@ part of validate
 // Runs two validators on the value, and reports the failures of both.
 pub fn Input.both<E: Owned, A, B>(self, first: Validator<A, E>, second: Validator<B, E>) -> (A, B)
     fails Invalid<E> {
-  claim succeeds == (run<A, E>(@value, first) succeeds and run<B, E>(@value, second) succeeds)
-  claim if succeeds {
-    identical(result, (run<A, E>(@value, first), run<B, E>(@value, second)))
-  }
+  claim succeeds == (@pass_to<A>(first) succeeds and @pass_to<B>(second) succeeds)
+  claim if succeeds { identical(result, (@pass_to<A>(first), @pass_to<B>(second))) }
 
   claim if fails report {
     identical(
       without_skips(account(report.failures)),
-      without_skips(failures_at<A, E>([], @value, first) + failures_at<B, E>([], @value, second)),
+      without_skips(@failures_from<A>(first) + @failures_from<B>(second)),
     )
   }
 
   var failures = List<Failure<E>>()
-  a = some(run<A, E>(@value, first)) catch report {
+  a = some(@pass_to<A>(first)) catch report {
     failures.append(report.failures)
     none
   }
 
-  b = some(run<B, E>(@value, second)) catch report {
+  b = some(@pass_to<B>(second)) catch report {
     failures.append(report.failures)
     none
   }
@@ -32,6 +30,10 @@ pub fn Input.both<E: Owned, A, B>(self, first: Validator<A, E>, second: Validato
     (some(x), some(y)) => (x, y)
     else => fail Invalid<E>.of(failures)
   }
+}
+
+spec fn Input.failures_from<E: Owned, T>(self, validator: Validator<T, E>) -> Account<E> {
+  if @pass_to<T>(validator) fails report { account(report.failures) } else { [] }
 }
 
 // Reports the problem beside each condition that's false, as in

@@ -15,7 +15,12 @@ import json
 
 // The value that a validator is given. Its methods are the stock checks, and the calls that compose
 // validators. It carries E so that none of those calls needs a type argument.
-pub type Input<E: Owned> { pub readonly value: read Value }
+pub type Input<E: Owned> {
+  pub readonly value: read Value,
+  // The fields of this value that `tagged` checked on the way here. They're borrowed, since if an
+  // Input owned anything, no validator could return a Str.
+  tags: [Str] = [],
+}
 
 pub type Validator<T, E: Owned> = fn(Input<E>) -> T fails Invalid<E> | E
 
@@ -30,7 +35,12 @@ pub fn run<T, E: Owned>(value: Value, validator: Validator<T, E>) -> T fails Inv
     fails report and report.says_only(:custom(problem))
   }
 
-  reporting<T, E>(() => validator(Input { value }))
+  Input<E> { value }.pass_to<T>(validator)
+}
+
+// Runs another validator on the same input. `run` would start afresh, and so forget the tags.
+fn Input.pass_to<E: Owned, T>(self, validator: Validator<T, E>) -> T fails Invalid<E> {
+  reporting<T, E>(() => validator(self))
 }
 
 // Runs the user's code, and turns a failure of their own type into a report.

@@ -27,7 +27,7 @@ test "a long name above many bad items doesn't fill the memory" {
 }
 
 // Each way that a failure is passed outward.
-type Layer = dictionary | list | field | optional | tag | rule | either | both
+type Layer = dictionary | list | field | optional | tag | tagged | rule | either | both
 
 // Checks each layer in turn, and then a list of texts.
 fn check_layers(input: Input<Problem>, layers: [Layer], name: Str) -> Int
@@ -38,6 +38,7 @@ fn check_layers(input: Input<Problem>, layers: [Layer], name: Str) -> Int
     :dictionary => input.dictionary(part => check_layers(part, rest, name)).size
     :list => input.list(part => check_layers(part, rest, name)).size
     :tag => input.tag(name, part => check_layers(part, rest, name))
+    :tagged => input.tagged(name, part => check_layers(part, rest, name)).tag
     :either => input.either(Input.int, same => check_layers(same, rest, name))
     :both => input.both(Input.int, same => check_layers(same, rest, name)).1
     :field => {
@@ -69,7 +70,7 @@ fn cost_of_layers(layers: [Layer], name_size: Size, bad_items: Size) -> Int {
     value = match layer {
       :either | :both => value
       :list => :list([value])
-      :dictionary | :field | :optional | :tag | :rule => record_of(name, value)
+      :dictionary | :field | :optional | :tag | :tagged | :rule => record_of(name, value)
     }
   }
 

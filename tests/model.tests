@@ -25,7 +25,9 @@ type Shape =
 
 type Check = member(Member) | rule(Rule)
 
-data Tag { name: TagName, shape: Shape }
+// A tag is passed on if it's checked by `tagged`, and not if it's checked by `tag`.
+data Tag { name: TagName, shape: Shape, is_passed_on: Bool = true }
+
 data Member { name: Name, shape: Shape, is_optional: Bool }
 
 // The first two fields have to be equal. The rule's value is the third, if there's one to zip with,
@@ -79,6 +81,11 @@ fn validated(input: Input<Problem>, shape: Shape, outer: [Field<Value?>], order:
       :list(if turns[0] == 0 { [a, b] } else { [b, a] })
     }
     :record(checks, is_strict) => validated_record(input, checks, is_strict, outer, order)
+    :tagged(tag, if_zero, otherwise) if tag.is_passed_on => {
+      tagged = input.tagged(tag.name.name, part => validated(part, tag.shape, outer, order))
+      chosen = if tagged.tag == :int(0) { if_zero } else { otherwise }
+      :list([tagged.tag, validated(tagged.input(), chosen, outer, order)])
+    }
     :tagged(tag, if_zero, otherwise) => {
       kind = input.tag(tag.name.name, part => validated(part, tag.shape, outer, order))
       chosen = if kind == :int(0) { if_zero } else { otherwise }
@@ -220,7 +227,8 @@ fn model(
       field = model_field(given, tag.name.name, tag.shape, outer, path, edit found)
       kind = try (field.outcome else none)
       chosen = if kind == :int(0) { if_zero } else { otherwise }
-      Value.list([kind, try model(value, chosen, outer, path, edit found, tags + [tag.name])])
+      known: List<TagName> = if tag.is_passed_on { tags + [tag.name] } else { tags }
+      Value.list([kind, try model(value, chosen, outer, path, edit found, known)])
     }
     (:headed(head_shape, body_shape), :record(given)) => {
       head = model_field(given, "head", head_shape, outer, path, edit found)
@@ -552,7 +560,11 @@ fn shape_with_tags(depth: Int, edit rng: random.Rng) -> Shape {
       [:member(Member { name: :b, shape: second, is_optional: rng.below(2) == 0 })],
       true,
     )
-    else => :tagged(Tag { name: TagName.all[rng.below(3)], shape: :even }, first, second)
+    else => :tagged(
+      Tag { name: TagName.all[rng.below(3)], shape: :even, is_passed_on: rng.below(4) > 0 },
+      first,
+      second,
+    )
   }
 }
 
