@@ -1,21 +1,7 @@
 # Notes
 
 ## Open questions
-- Should a record refuse fields that its validator doesn't name? SPEC.md doesn't say. They're
-  ignored unless the validator asks for them to be refused.
-- Does a field that holds null count as left out? Here it does for an optional field. For a
-  required one, the null goes to the field's validator like any other value.
-- If an alternative lacks only a skipped rule, may a later one that passes give the value? Here it
-  may not, and isn't tried, since the earlier one might have won.
-- May `Passed` take the error type? `passed.get` needs it to skip a record when it's asked for an
-  outer field that didn't pass, and would otherwise have to crash. So a function that names the type
-  has to write `Passed<E>`, even if its rules use only their own record's fields.
-- Should `either` give up on an alternative at its first failure? Here it finds all of them, for the
-  report. So in a validator that calls itself from both alternatives, the time doubles with each
-  level, even on valid input: 550 bytes of JSON, 26 levels deep, take 9 s.
-- Should a report have a limit on its failures? Here it has none, since SPEC.md asks for every one.
-- Does blank text count as left out, as an HTML form sends an empty box? Here it doesn't, so an
-  optional `parse_int` field refuses it.
+None.
 
 ## Rules that must always hold
 1. I get a value back only when every check has passed, and I always get one then.
@@ -36,8 +22,21 @@
     from the count's digits.
 13. A form that a tag chose with `tagged`, and that refuses unknown fields, refuses exactly those that
     neither it nor that tag asked for. If several tags led to it, it knows them all.
+14. Where a form counts blank text as left out, a blank in a field that it asks for gives the same
+    answer as leaving that field out.
 
 ## Other rules
+- Unknown fields are ignored unless the form refuses them.
+- Null counts as left out only for an optional field. For a required one, it goes to the field's
+  validator like any other value.
+- After an alternative that lacks only a skipped rule, later ones aren't tried.
+- `Passed` takes the error type, as in `Passed<E>`.
+- A report has no limit on its number of failures.
+- `either` finds every failure of each alternative that it tries.
+- Blank text is empty, or has only the ASCII white space that `parse_int` ignores. A vertical tab or a
+  no-break space isn't blank.
+- A tag is checked before its form is chosen, so a blank tag goes to the tag's validator, even if that
+  form counts blank text as left out.
 - A JSON number is an int only if it's written without a fraction or an exponent and fits 64 bits.
   JSON that repeats a name, or has a number too large for a float, is refused.
 - Half of a surrogate pair in JSON, such as `"\ud800"`, is read as U+FFFD.
