@@ -97,6 +97,14 @@ Value.
 A validator that could return or fail between `record()` and `finish()` doesn't compile, so failures
 can't be lost that way.
 
+### Empty boxes
+A browser sends an empty box as empty text. Start a form with `record(blank_text: :leave_out)` to have
+blank text count as left out, so that an optional field passes as none and a required one gives
+`is required`. Blank means empty, or only spaces, tabs, line feeds, carriage returns and form feeds.
+
+That covers the form's own fields, and not the lists or records inside them. Other text isn't trimmed,
+and an unknown field is still unknown when it's blank.
+
 ### Tagged records
 ```stet
 fn check_payment(input: Input) -> Payment {

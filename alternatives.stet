@@ -82,7 +82,7 @@ pub fn Input.tag<E: Owned, T>(self, name: Str, validator: Validator<T, E>) -> T 
   claim if fails report and @value is :record(fields) {
     identical(
       without_skips(account(report.failures)),
-      without_skips(field_failures<T, E>(fields, name, validator)),
+      without_skips(field_failures<T, E>(fields, name, :keep, validator)),
     )
   }
 

@@ -12,6 +12,7 @@ part of validate
 pub unique type Form<E: Owned> {
   fields: read Map<Text, Value>,
   unknown_fields: UnknownFields,
+  blank_text: BlankText,
   // The tags, and the names that were asked for. They're only kept if the others are to be refused.
   known: Set<Text>,
   // These include every skipped check, until `finish` leaves out those that needn't be reported.
@@ -19,6 +20,10 @@ pub unique type Form<E: Owned> {
 } must finish
 
 pub type UnknownFields = ignore | refuse
+
+// What a form makes of blank text in one of its own fields, which is how a browser sends an empty
+// box.
+pub type BlankText = keep | leave_out
 
 // What came of checking a field. Its value can't be had until the whole form has passed.
 pub type Field<T> {
@@ -31,9 +36,16 @@ pub type Field<T> {
 pub check Passed<E: Owned> {}
 
 // Starts checking a record. Anything else fails at once, since it has no fields to report on.
-pub fn Input.record(self, unknown_fields: UnknownFields = :ignore) -> Form<E> fails Invalid<E> {
+pub fn Input.record(
+  self,
+  unknown_fields: UnknownFields = :ignore,
+  blank_text: BlankText = :keep,
+) -> Form<E> fails Invalid<E> {
   claim succeeds == (@value is :record(_))
-  claim if succeeds { result.failures.is_empty() }
+  claim if succeeds {
+    result.failures.is_empty() and result.blank_text == blank_text
+  }
+
   claim if succeeds and @value is :record(fields) {
     identical(result.fields, fields) and every name, _ in fields {
       result.would_refuse(name) == (unknown_fields == :refuse and not @has_tag(name))
@@ -48,23 +60,24 @@ pub fn Input.record(self, unknown_fields: UnknownFields = :ignore) -> Form<E> fa
     for name in @tags { known.add(name) }
   }
 
-  Form { fields, unknown_fields, known, failures: [] }
+  Form { fields, unknown_fields, blank_text, known, failures: [] }
 }
 
 // Checks a field that has to be there.
 pub fn Form.field<E: Owned, T>(edit self, name: Str, validator: Validator<T, E>) -> Field<T> {
-  claim result.has_passed()
-    == (@fields.get(name) is some(value) and run<T, E>(value, validator) succeeds)
+  claim result.has_passed() == (not @lacks(name) and run<T, E>(@fields[name], validator) succeeds)
   claim if result.value is some(made) { identical(made, run<T, E>(@fields[name], validator)) }
   claim identical(
     account(@failures),
-    account(old @failures) + field_failures<T, E>(@fields, name, validator),
+    account(old @failures) + field_failures<T, E>(@fields, name, @blank_text, validator),
   )
-  claim result.distance == distance_past<E>(field_failures<T, E>(@fields, name, validator))
+  claim result.distance
+    == distance_past<E>(field_failures<T, E>(@fields, name, @blank_text, validator))
   claim @has_asked_for(name, old self)
 
-  if @unknown_fields == :refuse { @known.add(name) }
-  value = @fields.get(name) else return @reject<T>(Invalid<E>.new(:missing).under(:field(name)))
+  @mark_known(name)
+  value = find_field(@fields, name, @blank_text)
+    else return @reject<T>(Invalid<E>.new(:missing).under(:field(name)))
   made = run<T, E>(value, validator) catch report { return @reject<T>(report.under(:field(name))) }
   Field { value: some(made) }
 }
@@ -72,12 +85,10 @@ pub fn Form.field<E: Owned, T>(edit self, name: Str, validator: Validator<T, E>)
 // Checks a field that may be left out or null. It passes as none in both cases.
 pub fn Form.optional<E: Owned, T>(edit self, name: Str, validator: Validator<T, E>) -> Field<T?> {
   claim result.has_passed()
-    == (@fields.get(name) is not some(value)
-      or value is :null
-      or run<T, E>(value, validator) succeeds)
+    == (@lacks(name) or @fields[name] is :null or run<T, E>(@fields[name], validator) succeeds)
   claim if result.value is some(made) {
-    if @fields.get(name) is some(value) and value is not :null {
-      identical(made, some(run<T, E>(value, validator)))
+    if not @lacks(name) and @fields[name] is not :null {
+      identical(made, some(run<T, E>(@fields[name], validator)))
     } else {
       made is none
     }
@@ -86,19 +97,42 @@ pub fn Form.optional<E: Owned, T>(edit self, name: Str, validator: Validator<T, 
   claim identical(
     account(@failures),
     account(old @failures)
-      + if result.has_passed() { [] } else { field_failures<T, E>(@fields, name, validator) },
+      + if result.has_passed() {
+        []
+      } else {
+        field_failures<T, E>(@fields, name, @blank_text, validator)
+      },
   )
   claim result.distance
     == if result.has_passed() {
       0
     } else {
-      distance_past<E>(field_failures<T, E>(@fields, name, validator))
+      distance_past<E>(field_failures<T, E>(@fields, name, @blank_text, validator))
     }
 
   claim @has_asked_for(name, old self)
 
-  if not @fields.has(name) { return Field { value: some(none) } }
+  if find_field(@fields, name, @blank_text) is none {
+    if @blank_text == :leave_out { @mark_known(name) }  // It may be there, but blank.
+    return Field { value: some(none) }
+  }
+
   @field<T?>(name, input => input.optional<T>(validator))
+}
+
+// Returns a field's value, unless it counts as left out.
+fn find_field(fields: Map<Text, Value>, name: Str, blank_text: BlankText) -> read Value? {
+  from fields
+
+  value = try fields.get(name)
+
+  // This trims as `parse_int` does. `is_blank` would count Unicode's spaces too.
+  if blank_text == :leave_out and value is :text(text) and text.trim().is_empty() { return none }
+  value
+}
+
+fn Form.mark_known(edit self, name: Str) {
+  if @unknown_fields == :refuse { @known.add(name) }
 }
 
 fn Form.reject<E: Owned, T>(edit self, take report: Invalid<E>) -> Field<T> {
@@ -135,7 +169,7 @@ pub fn Form.finish(take self) -> Passed<E> fails Invalid<E> {
   }
 
   spec form = self
-  Form { fields, unknown_fields, known, failures: found } = take self
+  Form { fields, unknown_fields, known, failures: found, .. } = take self
   var failures = found
   if unknown_fields == :refuse {
     for name, _ in fields {
@@ -172,13 +206,25 @@ pub fn Passed.get<E: Owned, T>(self, take field: Field<T>) -> T fails Invalid<E>
   (take field.value) else fail Invalid<E>.new(:skipped(field.distance))
 }
 
+// Says whether a field is absent, or is a blank that counts as left out.
+internal spec fn is_left_out(fields: Map<Text, Value>, name: Str, blank_text: BlankText) -> Bool {
+  match fields.get(name) {
+    none => true
+    some(:text(text)) => blank_text == :leave_out and text.trim() == ""
+    some(_) => false
+  }
+}
+
+spec fn Form.lacks(self, name: Str) -> Bool { is_left_out(@fields, name, @blank_text) }
+
 spec fn field_failures<T, E: Owned>(
   fields: Map<Text, Value>,
   name: Str,
+  blank_text: BlankText,
   validator: Validator<T, E>,
 ) -> Account<E> {
-  value = fields.get(name) else return [([Frozen.of(:field(name))], :missing)]
-  failures_at<T, E>([Frozen.of(:field(name))], value, validator)
+  if is_left_out(fields, name, blank_text) { return [([Frozen.of(:field(name))], :missing)] }
+  failures_at<T, E>([Frozen.of(:field(name))], fields[name], validator)
 }
 
 // A field that was skipped is one step further from the real failure than the skip that it holds.

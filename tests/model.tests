@@ -2,7 +2,7 @@
 // The model is written from SPEC.md and NOTES.md. It passes whole paths downward, where the package
 // builds them on the way back, and it shares only the data types.
 import random
-import validate { Failure, Field, Input, Invalid, Reason, Step, Value }
+import validate { BlankText, Failure, Field, Input, Invalid, Reason, Step, Value }
 
 type Problem = odd | unequal
 type Name = a | b | c
@@ -15,7 +15,7 @@ type Shape =
   | dictionary(Shape)
   | either(Shape, Shape)
   | both(Shape, Shape)
-  | record(checks: List<Check>, is_strict: Bool)
+  | record(checks: List<Check>, is_strict: Bool, blank_text: BlankText)
   // A record with a field that chooses how it's checked.
   | tagged(tag: Tag, if_zero: Shape, otherwise: Shape)
   // A record of two fields. Everything inside the body may need the head.
@@ -80,7 +80,8 @@ fn validated(input: Input<Problem>, shape: Shape, outer: [Field<Value?>], order:
       )
       :list(if turns[0] == 0 { [a, b] } else { [b, a] })
     }
-    :record(checks, is_strict) => validated_record(input, checks, is_strict, outer, order)
+    :record(checks, is_strict, blank_text) =>
+      validated_record(input, checks, is_strict, blank_text, outer, order)
     :tagged(tag, if_zero, otherwise) if tag.is_passed_on => {
       tagged = input.tagged(tag.name.name, part => validated(part, tag.shape, outer, order))
       chosen = if tagged.tag == :int(0) { if_zero } else { otherwise }
@@ -105,11 +106,12 @@ fn validated_record(
   input: Input<Problem>,
   checks: [Check],
   is_strict: Bool,
+  blank_text: BlankText,
   outer: [Field<Value?>],
   order: Order,
 ) -> Value fails Invalid<Problem> | Problem {
   needs = List.filled_by(checks.size, position => checks[position].needs(position))
-  var form = input.record(if is_strict { :refuse } else { :ignore })
+  var form = input.record(if is_strict { :refuse } else { :ignore }, blank_text)
   var fields = Map<Int, Field<Value?>>()
   for position in in_turn(needs, order) {
     needed = needs[position].map(need => match need {
@@ -221,8 +223,8 @@ fn model(
 
       Value.record(kept)
     }
-    (:record(checks, is_strict), :record(given)) =>
-      model_record(given, checks, is_strict, tags, outer, path, edit found)
+    (:record(checks, is_strict, blank_text), :record(given)) =>
+      model_record(given, checks, is_strict, blank_text, tags, outer, path, edit found)
     (:tagged(tag, if_zero, otherwise), :record(given)) => {
       field = model_field(given, tag.name.name, tag.shape, outer, path, edit found)
       kind = try (field.outcome else none)
@@ -272,11 +274,21 @@ fn model_record(
   given: Map<Text, Value>,
   checks: [Check],
   is_strict: Bool,
+  blank_text: BlankText,
   tags: [TagName],
   outer: [Known],
   path: [Step],
   edit found: Found,
 ) -> Value {
+  // The checks see the record as if its blanks had been left out.
+  var filled = copy given
+  if blank_text == :leave_out {
+    filled.retain(
+      (_, value) => value is not :text(text)
+        or text.bytes.any(byte => byte is not ' ' | '\t' | '\n' | '\r' | 0x0c)
+    )
+  }
+
   var own = List<Known>()
   for position, check in checks {
     needed = check.needs(position).map(need => match need {
@@ -286,10 +298,11 @@ fn model_record(
 
     own.push(match check {
       :member(member)
-        if member.is_optional and given.get(member.name.name) is none | some(:null) => Known {
+        if member.is_optional and filled.get(member.name.name) is none | some(:null) => Known {
           outcome: some(none),
         }
-      :member(member) => model_field(given, member.name.name, member.shape, outer, path, edit found)
+      :member(member) =>
+        model_field(filled, member.name.name, member.shape, outer, path, edit found)
       :rule(rule) => model_rule(needed, rule.at, path, edit found)
     })
   }
@@ -354,6 +367,8 @@ fn input_for(shape: Shape, edit rng: random.Rng) -> Value {
     return if rng.below(2) == 0 { :null } else { :text("wrong") }
   }
 
+  if rng.below(16) == 0 { return :text(["", " \t\r\n\u{c}", "\u{b}"][rng.below(3)]) }
+
   match shape {
     :even => :int([0, 0, 2, 1][rng.below(4)])
     :optional(inner) => input_for(inner, edit rng)
@@ -363,9 +378,12 @@ fn input_for(shape: Shape, edit rng: random.Rng) -> Value {
     )
     :either(first, second) | :both(first, second) =>
       input_for(if rng.below(2) == 0 { first } else { second }, edit rng)
-    :record(checks, _) => {
+    :record(checks, _, _) => {
       var fields = Map<Text, Value>()
-      if rng.below(4) == 0 { fields["extra"] = :null }
+      if rng.below(4) == 0 {
+        fields["extra"] = if rng.below(2) == 0 { :null } else { :text("") }
+      }
+
       if rng.below(8) == 0 { fields["kind"] = :int(0) }
       for check in checks.reversed() {
         :member(member) = check else continue
@@ -519,7 +537,7 @@ fn shape_with_skips(depth: Int, edit rng: random.Rng) -> Shape {
         checks.insert(rng.below(2) + checks.size - 1, :rule(any_rule(edit rng)))
       }
 
-      :record(checks, false)
+      :record(checks, false, BlankText.all[rng.below(2)])
     }
   }
 }
@@ -546,7 +564,7 @@ test "both hold where many checks need fields further out" (outside: Outside, se
 
 // Nor do they often have tags above, beside and around forms that refuse unknown fields.
 fn shape_with_tags(depth: Int, edit rng: random.Rng) -> Shape {
-  if depth == 0 { return :record([], true) }
+  if depth == 0 { return :record([], true, :keep) }
 
   first = shape_with_tags(rng.below(depth), edit rng)
   second = shape_with_tags(depth - 1, edit rng)
@@ -559,6 +577,7 @@ fn shape_with_tags(depth: Int, edit rng: random.Rng) -> Shape {
     5 => :record(
       [:member(Member { name: :b, shape: second, is_optional: rng.below(2) == 0 })],
       true,
+      BlankText.all[rng.below(2)],
     )
     else => :tagged(
       Tag { name: TagName.all[rng.below(3)], shape: :even, is_passed_on: rng.below(4) > 0 },
