@@ -170,11 +170,66 @@ passes, that's one `:no_match` failure. It holds a report for each, with paths t
   every item is still checked.
 - In a validator that calls itself, choose between forms with `tagged`. If both sides of an `either` or
   a `both` go into the same children, the time doubles with each level. Under 1 KB of JSON can then
-  take hours, well inside the default limit on depth.
+  take hours, well inside the default limit on depth. On bad input the memory doubles too: 18 levels,
+  under 400 bytes, took 192 MB. If no tag can choose, lower the limit on depth.
 - `one_of` tries its choices in turn, so its time grows with their number. If that's too slow, look
   the text up in a Set, and fail with an error of your own.
 - `zip` and `passed.get` may copy a field's value, where `rule` only borrows it. So if each row needs
   a large field further out, give that field straight to `rule`, and zip the row's own.
+
+This validator calls itself and chooses by a tag, so it checks each filter once. It also lowers the
+limit on depth from 100 to 8. A record and a list each count as a level, so that allows four filters,
+one inside the other.
+
+```stet
+import forms/validate { Value }
+import json
+
+type Problem = no_args
+type Input = validate.Input<Problem>
+
+type Op = has | any_of
+type Filter = has(Text) | any_of(List<Filter>)
+
+fn check_filter(input: Input) -> Filter {
+  filter = input.tagged("op", field => field.one_of(Op.all))
+  match filter.tag {
+    :has => check_has(filter.input())
+    :any_of => check_any_of(filter.input())
+  }
+}
+
+fn check_has(input: Input) -> Filter {
+  var form = input.record(unknown_fields: :refuse)
+  word = form.field("word", Input.text)
+  :has(form.finish().get(word))
+}
+
+fn check_any_of(input: Input) -> Filter {
+  var form = input.record(unknown_fields: :refuse)
+  args = form.field("args", field => field.list(check_filter))
+  filters = form.finish().get(args)
+  if filters.is_empty() { fail Problem.no_args }
+  :any_of(filters)
+}
+
+fn reply(body: Str) -> Text {
+  value = Value.from_json(body, json.Options { max_depth: 8 }) catch error { return "{error}" }
+  filter = validate.run(value, check_filter) catch report { return "{report}" }
+  "{filter}"
+}
+
+fn main() {
+  Console.print(reply(`{"op": "any_of", "args": [{"op": "has", "word": "otter"}]}`))
+  Console.print(reply(`{"op": "any_of", "args": [{"op": "xor"}]}`))
+  Console.print(reply(`{"op": "any_of", "args": [`.repeat(5) + "]}".repeat(5)))
+}
+```
+It prints:
+
+    any_of([has("otter")])
+    args[0].op: must be one of has, any_of
+    is nested too deeply: the limit is 8 levels
 
 ## What's proved
 Single values:

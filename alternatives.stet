@@ -8,7 +8,7 @@ part of validate
 // is skipped too, and no later alternative is tried.
 //
 // Both may go through the whole value, so in a recursive validator the time can double with each
-// level. Use `tagged` there if a field says which form it is.
+// level, and on bad input so can the memory. Use `tagged` there if a field says which form it is.
 pub fn Input.either<E: Owned, T>(self, first: Validator<T, E>, second: Validator<T, E>) -> T
     fails Invalid<E> {
   spec is_first_skipped = @pass_to<T>(first) fails one and one.is_skip()
