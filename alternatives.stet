@@ -97,6 +97,20 @@ pub fn Input.tag<E: Owned, T>(self, name: Str, validator: Validator<T, E>) -> T 
 //     match payment.tag { :card => check_card(payment.input()); … }
 pub fn Input.tagged<E: Owned, T>(self, name: Str, validator: Validator<T, E>) -> Tagged<T, E>
     fails Invalid<E> {
+  claim succeeds == (@tag<T>(name, validator) succeeds)
+  claim if succeeds { identical(result.tag, @tag<T>(name, validator)) }
+  claim if fails report {
+    @tag<T>(name, validator) fails inner and identical(report, inner)
+  }
+
+  // The form's input is the same value, with just this one more tag.
+  claim if succeeds { identical(result.input().value, @value) }
+  claim if succeeds {
+    every other: Text {
+      result.input().has_tag(other) == (other == name or @has_tag(other))
+    }
+  }
+
   Tagged { tag: @tag<T>(name, validator), value: @value, names: @tags + [name] }
 }
 

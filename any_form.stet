@@ -1,7 +1,7 @@
 // A form of any number of fields and rules, made in any order, and what it should come to. This
 // file is only here for its proofs, and the package's users can't import it.
-import ./validate { Account, Field, Form, Input, Invalid, Step, UnknownFields, Value }
-import ./validate { account, without_skips }
+import ./validate { Account, BlankText, Field, Form, Input, Invalid, Step, UnknownFields, Value }
+import ./validate { account, is_left_out, without_skips }
 
 // These stand for any error and any value of a user's.
 pub data Problem { code: Int }
@@ -26,6 +26,7 @@ type Fields = Map<Size, Field<Item?>>
 pub fn check_form(
   input: Input<Problem>,
   unknown_fields: UnknownFields,
+  blank_text: BlankText,
   checks: [Check],
   order: [Size],
   validators: Validators,
@@ -40,16 +41,16 @@ pub fn check_form(
     == (input.value is :record(given)
       and (every number in order {
         checks[number] is :outer(_)
-          or outcome(given, checks, number, validators, tests).value is not none
+          or outcome(given, blank_text, checks, number, validators, tests).value is not none
       })
       and (unknown_fields == :ignore
-        or every name, _ in given { is_asked_for(name, checks, order) }))
+        or every name, _ in given { is_asked_for(name, input, checks, order) }))
 
   // Each field has the value of its own check.
   claim if succeeds and input.value is :record(given) {
     every number in order {
       result.get(number) is some(field)
-        and is_field(field, outcome(given, checks, number, validators, tests))
+        and is_field(field, outcome(given, blank_text, checks, number, validators, tests))
     }
   }
 
@@ -57,13 +58,13 @@ pub fn check_form(
   claim if fails report and input.value is :record(given) {
     identical(
       without_skips<Problem>(account<Problem>(report.failures)),
-      without_skips<Problem>(found_by(given, checks, order, validators, tests))
-        + unknown(given.entry_list(), unknown_fields, checks, order),
+      without_skips<Problem>(found_by(given, blank_text, checks, order, validators, tests))
+        + unknown(given.entry_list(), input, unknown_fields, checks, order),
     )
   }
 
-  (form, fields) = make_checks(input, unknown_fields, checks, order, validators, tests)
-  proof refuses_the_unknown(form, form.given().entry_list(), unknown_fields, checks, order)
+  (form, fields) = make_checks(input, unknown_fields, blank_text, checks, order, validators, tests)
+  proof refuses_the_unknown(form, form.given().entry_list(), input, unknown_fields, checks, order)
   _ = form.finish()
   fields
 }
@@ -71,6 +72,7 @@ pub fn check_form(
 pub fn make_checks(
   input: Input<Problem>,
   unknown_fields: UnknownFields,
+  blank_text: BlankText,
   checks: [Check],
   order: [Size],
   validators: Validators,
@@ -84,34 +86,34 @@ pub fn make_checks(
     identical(result.0.given(), given)
       and identical(
         account<Problem>(result.0.found()),
-        found_by(given, checks, order, validators, tests),
+        found_by(given, blank_text, checks, order, validators, tests),
       )
       and (every name, _ in given {
         result.0.would_refuse(name)
-          == (unknown_fields == :refuse and not is_asked_for(name, checks, order))
+          == (unknown_fields == :refuse and not is_asked_for(name, input, checks, order))
       })
       and every number in order {
         result.1.get(number) is some(field)
-          and is_field(field, outcome(given, checks, number, validators, tests))
+          and is_field(field, outcome(given, blank_text, checks, number, validators, tests))
       }
   }
 
-  var form = input.record(unknown_fields), fields = Fields()
+  var form = input.record(unknown_fields, blank_text), fields = Fields()
   spec given = form.given()
   for turn, number in order {
-    invariant identical(form.given(), given)
+    invariant identical(form.given(), given) and form.blanks() == blank_text
     invariant identical(
       account<Problem>(form.found()),
-      found_by(given, checks, order[..turn], validators, tests),
+      found_by(given, blank_text, checks, order[..turn], validators, tests),
     )
     invariant every name, _ in given {
       form.would_refuse(name)
-        == (unknown_fields == :refuse and not is_asked_for(name, checks, order[..turn]))
+        == (unknown_fields == :refuse and not is_asked_for(name, input, checks, order[..turn]))
     }
 
     invariant every earlier in order[..turn] {
       fields.get(earlier) is some(field)
-        and is_field(field, outcome(given, checks, earlier, validators, tests))
+        and is_field(field, outcome(given, blank_text, checks, earlier, validators, tests))
     }
 
     field = make_check(edit form, checks, number, fields, validators, tests)
@@ -130,14 +132,15 @@ fn make_check(
   tests: Tests,
 ) -> Field<Item?> {
   spec given = (old form).given()
-  spec expected = outcome(given, checks, number, validators, tests)
+  spec blank_text = (old form).blanks()
+  spec expected = outcome(given, blank_text, checks, number, validators, tests)
 
   proved require number < checks.size
   proved require if checks[number] is :rule(first, second, _) {
     every needed in [first, second] {
       needed < number
         and fields.get(needed) is some(field)
-        and is_field(field, outcome(form.given(), checks, needed, validators, tests))
+        and is_field(field, outcome(form.given(), form.blanks(), checks, needed, validators, tests))
     }
   }
 
@@ -146,7 +149,7 @@ fn make_check(
     account<Problem>(form.found()),
     account<Problem>((old form).found()) + expected.found,
   )
-  claim identical(form.given(), given)
+  claim identical(form.given(), given) and form.blanks() == blank_text
   claim every name, _ in given {
     form.would_refuse(name)
       == ((old form).would_refuse(name) and not asks_for(checks[number], name))
@@ -180,6 +183,7 @@ pub spec data Outcome { value: Item??, distance: Int, found: Account<Problem> }
 // This goes by the input and the checks that are needed. It knows of no order, and no other check.
 pub spec fn outcome(
   given: Given,
+  blank_text: BlankText,
   checks: [Check],
   number: Size,
   validators: Validators,
@@ -193,15 +197,15 @@ pub spec fn outcome(
     == (result.value is not none or checks.get(number) is some(:outer(_)))
 
   match checks.get(number) {
-    some(:field(name)) => field_outcome(given, name, number, validators)
-    some(:optional(name)) => if given.get(name) is none | some(:null) {
+    some(:field(name)) => field_outcome(given, blank_text, name, number, validators)
+    some(:optional(name)) => if is_left_out(given, name, blank_text) or given[name] is :null {
       passed(none)
     } else {
-      field_outcome(given, name, number, validators)
+      field_outcome(given, blank_text, name, number, validators)
     }
     some(:rule(first, second, at)) if first < number and second < number => rule_outcome(
-      outcome(given, checks, first, validators, tests),
-      outcome(given, checks, second, validators, tests),
+      outcome(given, blank_text, checks, first, validators, tests),
+      outcome(given, blank_text, checks, second, validators, tests),
       at,
       number,
       tests,
@@ -211,8 +215,15 @@ pub spec fn outcome(
   }
 }
 
-spec fn field_outcome(given: Given, name: Str, number: Size, validators: Validators) -> Outcome {
-  value = given.get(name) else return failed([([Frozen.of(:field(name))], :missing)])
+spec fn field_outcome(
+  given: Given,
+  blank_text: BlankText,
+  name: Str,
+  number: Size,
+  validators: Validators,
+) -> Outcome {
+  if is_left_out(given, name, blank_text) { return failed([([Frozen.of(:field(name))], :missing)]) }
+  value = given[name]
   outcome_of(
     [Frozen.of(:field(name))],
     () => some(validators(number, validate.input_of<Problem>(value))),
@@ -265,52 +276,60 @@ pub spec fn is_field(field: Field<Item?>, outcome: Outcome) -> Bool {
 // What each check finds, in turn.
 pub spec fn found_by(
   given: Given,
+  blank_text: BlankText,
   checks: [Check],
   order: [Size],
   validators: Validators,
   tests: Tests,
 ) -> Account<Problem> {
   claim result.is_empty() == every number in order {
-    outcome(given, checks, number, validators, tests).found.is_empty()
+    outcome(given, blank_text, checks, number, validators, tests).found.is_empty()
   }
 
   last = order.last() else return []
-  found_by(given, checks, order[..order.size - 1], validators, tests)
-    + outcome(given, checks, last, validators, tests).found
+  found_by(given, blank_text, checks, order[..order.size - 1], validators, tests)
+    + outcome(given, blank_text, checks, last, validators, tests).found
 }
 
 spec fn asks_for(check: Check, name: Str) -> Bool {
   check is :field(asked) | :optional(asked) and asked == name
 }
 
-pub spec fn is_asked_for(name: Str, checks: [Check], order: [Size]) -> Bool {
-  any number in order { checks.get(number) is some(check) and asks_for(check, name) }
+// Says whether a tag that led to the form, or one of its own checks, asks for this field.
+pub spec fn is_asked_for(name: Str, input: Input<Problem>, checks: [Check], order: [Size]) -> Bool {
+  input.has_tag(name)
+    or any number in order { checks.get(number) is some(check) and asks_for(check, name) }
 }
 
-// A failure for each field that no check asks for, in the input's order, if those are refused.
+// A failure for each field that nothing asks for, in the input's order, if those are refused.
 pub spec fn unknown(
   entries: [MapEntry<Text, Value>],
+  input: Input<Problem>,
   unknown_fields: UnknownFields,
   checks: [Check],
   order: [Size],
 ) -> Account<Problem> {
   last = entries.last() else return []
-  is_refused = unknown_fields == :refuse and not is_asked_for(last.key, checks, order)
-  unknown(entries[..entries.size - 1], unknown_fields, checks, order)
+  is_refused = unknown_fields == :refuse and not is_asked_for(last.key, input, checks, order)
+  unknown(entries[..entries.size - 1], input, unknown_fields, checks, order)
     + if is_refused { [([Frozen.of(:field(last.key))], :unknown_field)] } else { [] }
 }
 
 proof fn refuses_the_unknown(
   form: Form<Problem>,
   entries: [MapEntry<Text, Value>],
+  input: Input<Problem>,
   unknown_fields: UnknownFields,
   checks: [Check],
   order: [Size],
 ) {
   require every entry in entries {
     form.would_refuse(entry.key)
-      == (unknown_fields == :refuse and not is_asked_for(entry.key, checks, order))
+      == (unknown_fields == :refuse and not is_asked_for(entry.key, input, checks, order))
   }
 
-  claim identical(form.unknown_among(entries), unknown(entries, unknown_fields, checks, order))
+  claim identical(
+    form.unknown_among(entries),
+    unknown(entries, input, unknown_fields, checks, order),
+  )
 }

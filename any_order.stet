@@ -1,13 +1,14 @@
 // The law that reordering a form's checks changes only the order of its failures. This file is only
 // here for its proofs, and the package's users can't import it.
 import ./any_form { Check, Problem, Tests, Validators, check_form, found_by, make_checks, outcome }
-import ./validate { Account, Failure, Form, Input, Invalid, UnknownFields, Value }
+import ./validate { Account, BlankText, Failure, Form, Input, Invalid, UnknownFields, Value }
 import ./validate { account, real_failures, without_skips }
 
 // The two orders can be swapped, so what this says of one holds for the other too.
 pub proof fn order_changes_nothing_else(
   input: Input<Problem>,
   unknown_fields: UnknownFields,
+  blank_text: BlankText,
   checks: [Check],
   one: [Size],
   other: [Size],
@@ -18,28 +19,46 @@ pub proof fn order_changes_nothing_else(
   require is_permutation(one, other)
 
   // Neither passes where the other fails. Put this way, it allows for running out of memory.
-  claim if check_form(input, unknown_fields, checks, one, validators, tests) returns _
-      and check_form(input, unknown_fields, checks, other, validators, tests) fails _ {
+  claim if check_form(input, unknown_fields, blank_text, checks, one, validators, tests) returns _
+      and check_form(input, unknown_fields, blank_text, checks, other, validators, tests) fails _ {
     false
   }
 
-  claim if check_form(input, unknown_fields, checks, one, validators, tests) returns a
-      and check_form(input, unknown_fields, checks, other, validators, tests) returns b {
+  claim if check_form(input, unknown_fields, blank_text, checks, one, validators, tests) returns a
+      and check_form(
+        input, unknown_fields, blank_text, checks, other, validators, tests,
+      ) returns b {
     every number in one { identical(a[number], b[number]) }
   }
 
-  claim if check_form(input, unknown_fields, checks, one, validators, tests) fails a
-      and check_form(input, unknown_fields, checks, other, validators, tests) fails b {
+  claim if check_form(input, unknown_fields, blank_text, checks, one, validators, tests) fails a
+      and check_form(input, unknown_fields, blank_text, checks, other, validators, tests) fails b {
     is_permutation(a.failures, b.failures)
   }
 
   permutation_has_same_items(one, other)
   if input.value is :record(given)
-      and check_form(input, unknown_fields, checks, one, validators, tests) fails a
-      and check_form(input, unknown_fields, checks, other, validators, tests) fails b
-      and make_checks(input, unknown_fields, checks, one, validators, tests) returns (first, _)
-      and make_checks(input, unknown_fields, checks, other, validators, tests) returns (second, _) {
-    same_findings(first.found(), second.found(), given, checks, one, other, validators, tests)
+      and check_form(input, unknown_fields, blank_text, checks, one, validators, tests) fails a
+      and check_form(input, unknown_fields, blank_text, checks, other, validators, tests) fails b
+      and make_checks(input, unknown_fields, blank_text, checks, one, validators, tests) returns (
+        first,
+        _,
+      )
+      and make_checks(input, unknown_fields, blank_text, checks, other, validators, tests) returns (
+        second,
+        _,
+      ) {
+    same_findings(
+      first.found(),
+      second.found(),
+      given,
+      blank_text,
+      checks,
+      one,
+      other,
+      validators,
+      tests,
+    )
     prove every name, _ in given { first.would_refuse(name) == second.would_refuse(name) }
     finishes_agree(first, second, a, b)
   }
@@ -123,6 +142,7 @@ proof fn same_findings(
   a: [Failure<Problem>],
   b: [Failure<Problem>],
   given: Map<Text, Value>,
+  blank_text: BlankText,
   checks: [Check],
   one: [Size],
   other: [Size],
@@ -130,21 +150,27 @@ proof fn same_findings(
   tests: Tests,
 ) {
   require is_permutation(one, other)
-  require identical(account<Problem>(a), found_by(given, checks, one, validators, tests))
-  require identical(account<Problem>(b), found_by(given, checks, other, validators, tests))
+  require identical(
+    account<Problem>(a),
+    found_by(given, blank_text, checks, one, validators, tests),
+  )
+  require identical(
+    account<Problem>(b),
+    found_by(given, blank_text, checks, other, validators, tests),
+  )
   claim is_permutation(a, b)
 
   prove every failure in a + b { a.count_of(failure) == b.count_of(failure) } by {
     times_in_account(a, failure)
     times_in_account(b, failure)  // Each count is the same in its account.
-    times_found(given, checks, one, validators, tests, failure)
-    times_found(given, checks, other, validators, tests, failure)
+    times_found(given, blank_text, checks, one, validators, tests, failure)
+    times_found(given, blank_text, checks, other, validators, tests, failure)
 
     // So both are sums over the checks, of the same terms in another order.
     permutation_sum(
       one,
       other,
-      number => times(outcome(given, checks, number, validators, tests).found, failure),
+      number => times(outcome(given, blank_text, checks, number, validators, tests).found, failure),
     )
   }
 }
@@ -155,14 +181,16 @@ spec fn times(found: Account<Problem>, failure: Failure<Problem>) -> Int {
 
 proof fn times_found(
   given: Map<Text, Value>,
+  blank_text: BlankText,
   checks: [Check],
   order: [Size],
   validators: Validators,
   tests: Tests,
   failure: Failure<Problem>,
 ) {
-  claim times(found_by(given, checks, order, validators, tests), failure)
-    == order.sum(number => times(outcome(given, checks, number, validators, tests).found, failure))
+  claim times(found_by(given, blank_text, checks, order, validators, tests), failure) == order.sum(
+    number => times(outcome(given, blank_text, checks, number, validators, tests).found, failure)
+  )
 }
 
 proof fn times_in_account(failures: [Failure<Problem>], failure: Failure<Problem>) {

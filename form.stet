@@ -240,9 +240,11 @@ internal spec fn Form.would_refuse(self, name: Str) -> Bool {
 // Says whether this is the same form as before, failures aside, but with one more name that it
 // knows.
 spec fn Form.has_asked_for(self, name: Str, before: Form<E>) -> Bool {
-  identical(@fields, before.fields) and every other, _ in @fields {
-    @would_refuse(other) == (before.would_refuse(other) and other != name)
-  }
+  identical(@fields, before.fields)
+    and @blank_text == before.blank_text
+    and every other, _ in @fields {
+      @would_refuse(other) == (before.would_refuse(other) and other != name)
+    }
 }
 
 // A failure for each of these fields that's unknown, in their order.
@@ -259,6 +261,8 @@ internal spec fn Form.unknown_among(self, entries: [MapEntry<Text, Value>]) -> A
 internal spec fn Form.found(self) -> List<Failure<E>> { @failures }
 
 internal spec fn Form.given(self) -> Map<Text, Value> { @fields }
+
+internal spec fn Form.blanks(self) -> BlankText { @blank_text }
 
 internal spec fn Input.has_tag(self, name: Str) -> Bool { @tags.has(name) }
 

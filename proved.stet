@@ -80,7 +80,8 @@ pub type Call =
   | either
   | both
   | tag(Text)
-  | record(List<FormCall>, validate.UnknownFields)
+  | tagged(Text)
+  | record(List<FormCall>, validate.UnknownFields, validate.BlankText)
 
 // Every call on a form. It may be given any field at all, such as one from further out.
 pub type FormCall =
@@ -110,8 +111,12 @@ pub fn make_call(input: Input<Problem>, call: Call, a: Check, b: Check, rule: Ru
     :either => _ = input.either(a, b)
     :both => _ = input.both(a, b)
     :tag(name) => _ = input.tag(name, a)
-    :record(calls, unknown_fields) => {
-      var form = input.record(unknown_fields)
+    :tagged(name) => {
+      tagged = input.tagged(name, a)
+      _ = tagged.input()
+    }
+    :record(calls, unknown_fields, blank_text) => {
+      var form = input.record(unknown_fields, blank_text)
       for next in calls {
         match next {
           :field(name) => _ = form.field(name, a)

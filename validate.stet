@@ -40,6 +40,13 @@ pub fn run<T, E: Owned>(value: Value, validator: Validator<T, E>) -> T fails Inv
 
 // Runs another validator on the same input. `run` would start afresh, and so forget the tags.
 fn Input.pass_to<E: Owned, T>(self, validator: Validator<T, E>) -> T fails Invalid<E> {
+  claim succeeds == (validator(self) succeeds)
+  claim if succeeds and validator(self) returns made { identical(result, made) }
+  claim if validator(self) fails Invalid(inner) { fails outer and identical(outer, inner) }
+  claim if own_error<T, E>(() => validator(self)) is some(problem) {
+    fails report and report.says_only(:custom(problem))
+  }
+
   reporting<T, E>(() => validator(self))
 }
 
