@@ -250,15 +250,22 @@ Values that hold others:
 - Skips aside, a list or a dictionary reports a wrong size, and then every failure of every item,
   once, in order and under the item's index or name. `tag` reports its field's failures under the
   name, and `both` those of one validator and then the other's.
+- `tagged` passes and fails just as `tag` does. Its input has the same value, and that one more tag.
+  `optional`, `either` and `both` pass an input's tags on, and a field or an item starts with none.
 - If neither alternative passes and one was skipped, so is `either`. Otherwise its `:no_match` holds
   both reports, in order, with a nested `either`'s spread out.
 - A report is never empty, and never holds a skip beside another failure, or more than one skip.
 
 A form of any number of fields, optional fields and rules, whose rules may need other rules or
-fields further out ([any_form.stet](any_form.stet), [any_order.stet](any_order.stet)):
+fields further out ([any_form.stet](any_form.stet), [any_order.stet](any_order.stet),
+[any_blank.stet](any_blank.stet)):
 - It passes exactly when every check does, no rule is skipped and there's no unknown field to
-  refuse. Each field then has its own check's value, which is none for an optional one that's absent
+  refuse. Each field then has its own check's value, which is none for an optional one that's left out
   or null.
+- If it refuses unknown fields, those are exactly the ones that neither it nor its input's tags asked
+  for.
+- If it counts blank text as left out, a blank in a field that it asks for gives the same values as
+  leaving that field out, or, skips aside, the same failures. What's blank is left to Stet's `trim`.
 - Skips aside, it reports each check's failures, once, in the order written and under the field's
   name, and then the unknown fields in the input's order.
 - A rule is run if its fields have passed, whatever else failed, and otherwise never.
@@ -277,10 +284,11 @@ field's validator as given, and leave out rules on a `zip`, and nested validator
 field of the same form.
 
 **Only tested:** reordering at several levels at once, inside `both`, or with what those laws leave
-out; that a rule or a validator is called only once; which record a skip is reported at; reading
-JSON; printing; and what a report costs. tests/model.tests compares generated, nested validators with
-a plain model, and runs them in reverse and random orders.
-test/misuse.sh shows that a form which isn't finished doesn't compile.
+out; that a rule or a validator is called only once, and a blank field's validator not at all; which
+characters are blank; which record a skip is reported at; reading JSON; printing; and what a report
+costs. tests/model.tests compares generated, nested validators with a plain model, and runs them in
+reverse and random orders. test/misuse.sh shows that a form which isn't finished doesn't compile, and
+test/readme.sh runs the two whole programs on this page.
 
 **Checked at run time:** a validator that calls itself uses stack for each level of its input, and
 so do `Value.from_json` and printing a nested `:no_match`. So limit the depth of any Value that you

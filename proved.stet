@@ -1,5 +1,6 @@
 // Laws about a whole form, from its start to its finish. This file is only here for its proofs, and
 // the package's users can't import it.
+import ./any_blank
 import ./any_order
 import ./validate { Field, Input, Invalid, Validator, Value }
 
