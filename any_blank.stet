@@ -86,10 +86,7 @@ proof fn same_outcome(
   claim identical(
     outcome(one, :leave_out, checks, number, validators, tests),
     outcome(other, :leave_out, checks, number, validators, tests),
-  ) by {
-    unfold outcome(one, :leave_out, checks, number, validators, tests)
-    unfold outcome(other, :leave_out, checks, number, validators, tests)
-  }
+  )
 
   if checks.get(number) is some(:rule(first, second, _)) and first < number and second < number {
     same_outcome(one, other, name, checks, first, validators, tests)
