@@ -1,13 +1,18 @@
 # Notes
 
 ## Open questions
-None.
+- A field is named again for a key or a rule across rows. What if its check fails there, but the row's
+  validator found nothing wrong with that field, as when the name is misspelled or the checks differ?
+  For now the failure is reported and the row is refused, by rule 1. Ignoring it would let repeats in
+  without a word. So a field that only some of a row's forms have is named as optional.
 
 ## Rules that must always hold
-1. I get a value back only when every check has passed, and I always get one then.
+1. I get a value back only when every check has passed, and I always get one then. When I keep the
+   good rows, each row is a value of its own.
 2. One failure never hides another that doesn't depend on it, and none is reported twice.
 3. Each failure has the path of fields and indexes that leads to it.
-4. Failures come in the order that I wrote the checks, and a list's in the order of its items.
+4. Failures come in the order that I wrote the checks, and a list's in the order of its items. A row's
+   repeats follow its own failures, and rules across rows follow every row.
 5. A rule across fields runs whenever the fields it needs have passed, even if others failed, and
    never otherwise.
 6. If I reorder independent checks, only the order of the failures changes.
@@ -24,6 +29,18 @@ None.
     neither it nor that tag asked for. If several tags led to it, it knows them all.
 14. Where a form counts blank text as left out, a blank in a field that it asks for gives the same
     answer as leaving that field out.
+15. A row has a key whenever that key's fields passed and none counts as left out, whatever else
+    failed. The first row with a key keeps it, and each later one in that list gets a failure that
+    holds the first row's index, and never the key. Keys are compared as checked values.
+16. A repeat changes nothing inside its row: it skips no rule, and changes no choice of alternative.
+17. A rule across rows runs whenever its field passed in every row, and any field further out that it
+    needs has passed, whatever else failed or repeated, and never otherwise.
+18. A list with a repeat, or with a rule that failed or was skipped, hasn't passed.
+19. When I keep the good rows, the list is refused whole exactly if it isn't a list, has the wrong
+    size, or has a rule across rows that failed or was skipped. Otherwise every row is accepted or
+    refused, never both, and it's accepted exactly when all its checks passed and it repeats no key.
+20. Skips aside, keeping the good rows reports the same failures as the ordinary way, in the same
+    order.
 
 ## Other rules
 - Unknown fields are ignored unless the form refuses them.
@@ -51,3 +68,10 @@ None.
 - If several records need a failed field outside the value, "a check couldn't run" is reported at
   one of them: the first by path, with names in byte order, whatever order the checks are in. It's
   never at a record that was only skipped in turn, and a rule's `at` doesn't move it.
+- What a key or a column finds wrong with a field is left out if the row already has a failure at that
+  field, or matched no alternative. Otherwise it follows the row's own failures, before its repeats.
+- A row that isn't a record may pass, as a null one does with `optional`. It has no key, and a rule
+  across rows is then skipped.
+- A rule across rows is given none for an optional field that's left out, and is given the fields of
+  refused and repeated rows too.
+- A refused row keeps its key, so a later row that repeats it is refused too.
