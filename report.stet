@@ -30,6 +30,8 @@ pub type Reason<E: Owned> =
   | too_many(max: Int)
   // The first choices, and how many more there are.
   | not_one_of(choices: ListedChoices, more: Size)
+  // The index of the first row that has the same key.
+  | repeats(first: Size)
   // What each alternative found wrong. Those paths go on from where this failure's path ends.
   | no_match(alternatives: List<Invalid<E>>)
   // A check couldn't run, since a field that it needs didn't pass. The distance is how many other
@@ -168,6 +170,7 @@ Reason<E: Owned + Shown> is Shown {
         listed = "must be one of {printable(choices.join(", "))}"
         if more == 0 { listed } else { "{listed}, or {more} more" }
       }
+      :repeats(first) => "repeats [{first}]"
       :skipped(_) => "a check couldn't run"
       :no_match(alternatives) => {
         accounts = alternatives.map(report => "({report.lines().join("; ")})")

@@ -80,7 +80,7 @@ pub fn Field.zip<T: Copy, U: Copy>(self, other: Field<U>) -> Field<(T, U)> {
   (some(a), some(b)) = (@value, other.value)
     else return Field { value: none, distance: nearest_failure(self, other) }
 
-  Field { value: some((a, b)) }
+  Field { value: some((a, b)), has_gap: @has_gap or other.has_gap }
 }
 
 // Returns the least distance of those of two fields that didn't pass.

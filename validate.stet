@@ -8,7 +8,7 @@ pub module
 
 must only panic explicitly
 
-part value, report, scalars, collections, form, rules, alternatives, together
+part value, report, scalars, collections, form, rules, alternatives, together, rows, keys
 
 import error
 import json

@@ -1,0 +1,188 @@
+// Keys, rules across rows and keeping the good rows, as an importer of samples would use them.
+import validate { Form, Field, Invalid, Validator, Value }
+
+type Problem = too_heavy
+type Input = validate.Input<Problem>
+type Rows = validate.Rows<Int, Problem>
+
+fn complaints<T>(source: Str, validator: Validator<T, Problem>) -> List<Text> {
+  _ = validate.run<T, Problem>(Value.from_json(source), validator) catch Invalid(report) {
+    return report.lines()
+  }
+
+  []
+}
+
+fn id_of(edit row: Form<Problem>) -> Field<Int> { row.field("id", Input.parse_int) }
+
+fn mass_of(edit row: Form<Problem>) -> Field<Int> { row.field("mass", cell => cell.int(min: 0)) }
+
+// A sample's value is its id.
+fn check_sample(input: Input) -> Int {
+  var form = input.record()
+  id = id_of(edit form)
+  _ = mass_of(edit form)
+  _ = form.optional("ph", cell => cell.int(0, 14))
+  form.finish().get(id)
+}
+
+fn by_id(input: Input, row: Validator<Int, Problem>, max: Int = 100) -> Rows {
+  var rows = input.rows(row, max: max)
+  rows.key(id_of, at: "id")
+  rows
+}
+
+fn check_samples(input: Input) -> List<Int> { by_id(input, check_sample).finish() }
+
+const seven_samples = """
+  [\{"id": "7", "mass": 1, "ph": 15}, \{"id": 8, "mass": 2}, \{"id": " 007", "mass": -1},
+  \{"id": "x", "mass": 1}, \{"id": "x", "mass": 1}, \{"id": 7, "mass": 3}, \{"id": 9, "mass": 4}]
+  """
+
+const faults_of_seven: List<Text> = [
+  "[0].ph: must be at most 14",
+  "[2].mass: must be at least 0",
+  "[2].id: repeats [0]",
+  "[3].id: must be a whole number",
+  "[4].id: must be a whole number",
+  "[5].id: repeats [0]",
+]
+
+test "keys are compared as checked values, even in rows that failed" {
+  expect complaints(seven_samples, check_samples) == faults_of_seven
+}
+
+test "rows with different keys give their values in order" {
+  samples = Value.from_json(`[{"id": 8, "mass": 1}, {"id": "7", "mass": 1}]`)
+  expect validate.run(samples, check_samples) == [8, 7]
+  expect validate.run(Value.list([]), check_samples).is_empty()
+}
+
+test "a repeat is reported at its row unless a field is named" {
+  lines = complaints(`[{"id": 1, "mass": 1}, {"id": 1, "mass": 1}]`, input => {
+    var rows = input.rows(check_sample)
+    rows.key(id_of)
+    rows.finish()
+  })
+
+  expect lines == ["[1]: repeats [0]"]
+}
+
+fn check_well(input: Input) {
+  var form = input.record(blank_text: :leave_out)
+  _ = form.field("plate", Input.text)
+  _ = form.field("well", Input.text)
+  _ = form.optional("barcode", Input.text)
+  _ = form.finish()
+}
+
+type WellKey = place | barcode
+
+fn check_wells(input: Input, keys: [WellKey]) {
+  var rows = input.rows(check_well, blank_text: :leave_out)
+  for key in keys {
+    match key {
+      :place => rows.key(
+        row => row.field("plate", Input.text).zip(row.field("well", Input.text)),
+        at: "well",
+      )
+      :barcode => rows.key(row => row.optional("barcode", Input.text), at: "barcode")
+    }
+  }
+
+  _ = rows.finish()
+}
+
+test "a key may have several fields, and repeats come in the order of the keys" {
+  source = `[{"plate": "P1", "well": "A1", "barcode": ""},`
+    + `{"plate": "P1", "well": "A2", "barcode": ""},`
+    + `{"plate": "P2", "well": "A1", "barcode": "B"},`
+    + `{"plate": "P1", "well": "A1", "barcode": "B"},`
+    + `{"plate": "P1A", "well": "1", "barcode": null}]`
+  expect complaints(source, input => check_wells(input, [:place, :barcode]))
+    == ["[3].well: repeats [0]", "[3].barcode: repeats [2]"]
+  expect complaints(source, input => check_wells(input, [:barcode, :place]))
+    == ["[3].barcode: repeats [2]", "[3].well: repeats [0]"]
+}
+
+test "a row has no key if any of the key's fields is left out" {
+  row = each(`{"id": 1, "mass": 1}`, `{"id": 1, "mass": 1, "ph": null}`)
+  lines = complaints("[{row}, {row}]", input => {
+    var rows = input.rows(check_sample)
+    rows.key(form => id_of(edit form).zip(form.optional("ph", Input.int)))
+    rows.key(form => form.optional("ph", Input.int).zip(id_of(edit form)).zip(mass_of(edit form)))
+    rows.finish()
+  })
+
+  expect lines.is_empty()
+}
+
+fn check_material(input: Input, word: Str) -> Int {
+  var form = input.record()
+  id = id_of(edit form)
+  _ = form.field("material", cell => cell.one_of([word]))
+  form.finish().get(id)
+}
+
+fn soil_or_water(input: Input) -> Int {
+  input.either(row => check_material(row, "soil"), row => check_material(row, "water"))
+}
+
+fn check_materials(input: Input) -> List<Int> { by_id(input, soil_or_water).finish() }
+
+fn water(id: Int) -> Text { "\{\"id\": {id}, \"material\": \"water\"}" }
+
+test "a row doesn't repeat itself in a later alternative, and a repeat changes no choice" {
+  expect complaints(
+    `[{"id": 1, "material": "water"}, {"id": 2, "material": "soil"}]`,
+    check_materials,
+  ).is_empty()
+  expect complaints(
+    `[{"id": 1, "material": "water"}, {"id": 1, "material": "soil"}]`,
+    check_materials,
+  ) == ["[1].id: repeats [0]"]
+}
+
+test "each list starts afresh" {
+  source = "[[{water(1)}], [{water(2)}, {water(1)}, {water(1)}]]"
+  expect complaints(source, input => input.list(check_materials)) == ["[1][2].id: repeats [1]"]
+}
+
+test "a bad key isn't reported again beside the alternatives that found it" {
+  bad_id = "id: must be a whole number"
+  expect complaints(`[{"id": "x", "material": "soil"}]`, check_materials)
+    == ["[0]: matches no alternative: ({bad_id}) or ({bad_id}; material: must be one of water)"]
+}
+
+test "a failure that only a key finds is reported once, and before the row's repeats" {
+  lines = complaints(`[{"id": 1, "mass": 1}, {"id": 1, "mass": -1}, 3]`, input => {
+    var rows = by_id(input, check_sample)
+    for _ in 0..2 { rows.key(row => row.field("code", Input.int)) }
+    rows.finish()
+  })
+
+  expect lines == [
+    "[0].code: is required",
+    "[1].mass: must be at least 0",
+    "[1].code: is required",
+    "[1].id: repeats [0]",
+    "[2]: must be a record",
+  ]
+}
+
+test "a row that may be null has no key" {
+  expect complaints(
+    "[null, null]",
+    input => by_id(input, row => row.optional(check_sample) else 0).finish(),
+  ).is_empty()
+}
+
+test "a float is a key by its bits, and adding zero makes the two zeros one" {
+  lines = complaints(`[{"x": 0}, {"x": "-0.0"}, {"x": 1.5}, {"x": "1.50"}]`, input => {
+    var rows = input.rows(row => row.tag("x", Input.parse_float))
+    rows.key(row => row.field("x", cell => (cell.parse_float() + 0.0).bits()))
+    rows.finish()
+  })
+
+  expect lines == ["[1]: repeats [0]", "[3]: repeats [2]"]
+}
