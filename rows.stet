@@ -2,6 +2,8 @@
 //
 //     var rows = input.rows(check_sample)
 //     rows.key(row => row.field("id", Input.parse_int), at: "id")
+//     masses = rows.column(row => row.field("mass", Input.float))
+//     rows.rule(masses, check_total)
 //     rows.finish()
 part of validate
 
@@ -11,6 +13,7 @@ pub unique type Rows<T, E: Owned> {
   blank_text: BlankText,
   wrong_size: List<Failure<E>>,
   rows: List<Row<T, E>>,
+  rule_failures: List<Failure<E>> = [],
 } where rows.size == values.size must finish
 
 // What's known of one row. The paths start at the row.
@@ -90,9 +93,10 @@ fn Failure.covers(self, field: Frozen<Step>?) -> Bool {
   not @is_skip() and @first_step() == field
 }
 
-// Returns every row's value, or fails with a wrong size and then each row's failures and repeats.
+// Returns every row's value, or fails with a wrong size, then each row's failures and repeats, and
+// then the failures of the rules.
 pub fn Rows.finish(take self) -> List<T> fails Invalid<E> {
-  Rows { wrong_size, rows, .. } = take self
+  Rows { wrong_size, rows, rule_failures, .. } = take self
   var items = List<T>(), failures = wrong_size
   for index, row in take rows {
     items.push(row.finish() catch report {
@@ -101,6 +105,7 @@ pub fn Rows.finish(take self) -> List<T> fails Invalid<E> {
     })
   }
 
+  failures.append(rule_failures)
   if not failures.is_empty() { fail Invalid<E>.of(failures) }
   items
 }

@@ -8,7 +8,7 @@ pub module
 
 must only panic explicitly
 
-part value, report, scalars, collections, form, rules, alternatives, together, rows, keys
+part value, report, scalars, collections, form, rules, alternatives, together, rows, keys, columns
 
 import error
 import json
