@@ -8,7 +8,8 @@ pub module
 
 must only panic explicitly
 
-part value, report, scalars, collections, form, rules, alternatives, together, rows, keys, columns
+part value, report, scalars, collections, form, rules, alternatives, together
+part rows, keys, columns, good_rows
 
 import error
 import json

@@ -66,6 +66,13 @@ refuses "a check after finish" use-after-move '  passed = form.finish()
   _ = form.field("name", Input.text)
   passed.get(age)'
 
+refuses "a list of rows that's never finished" not-finished '  _ = form.field("scores", field => {
+    var rows = field.rows(Input.int)
+    rows.key(row => row.field("id", Input.int))
+  })
+
+  form.finish().get(age)'
+
 refuses "clearing a form's failures" private-field '  form.failures.clear()
   form.finish().get(age)'
 

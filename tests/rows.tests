@@ -194,14 +194,14 @@ fn check_total(masses: List<Int>, limit: Int) {
 fn check_batch(input: Input) -> List<Int> {
   var form = input.record()
   limit = form.field("limit", Input.int)
-  samples = form.field("rows", field => {
+  ids = form.field("rows", field => {
     var rows = by_id(field, check_sample)
     masses = rows.column(mass_of)
     rows.rule_with(masses, limit, check_total)
     rows.finish()
   })
 
-  form.finish().get(samples)
+  form.finish().get(ids)
 }
 
 test "a rule across rows runs whatever else failed or repeated" {
@@ -246,4 +246,93 @@ test "a list whose rule was skipped hasn't passed, even if every row has" {
   })
 
   expect lines == ["a check couldn't run"]
+}
+
+// What came of keeping the good rows: each row's index, with its value or its report's lines.
+type Kept = rows(accepted: List<(Int, Int)>, refused: List<(Int, List<Text>)>) | whole(List<Text>)
+
+fn kept(source: Str, checks: validate.ListChecks<Int, Problem>) -> Kept {
+  sifted = validate.keep_good_rows(Value.from_json(source), checks) catch Invalid(report) {
+    return :whole(report.lines())
+  }
+
+  :rows(
+    sifted.accepted.map(row => (Int(row.index), row.value)),
+    sifted.refused.map(row => (Int(row.index), row.report.lines())),
+  )
+}
+
+fn samples(input: Input) -> Rows { by_id(input, check_sample) }
+
+test "the good rows are kept, and the others have the failures that the ordinary way gives" {
+  faults = faults_of_seven
+  expect kept(seven_samples, samples) == :rows(
+    [(1, 8), (6, 9)],
+    [
+      (0, [faults[0]]),
+      (2, [faults[1], faults[2]]),
+      (3, [faults[3]]),
+      (4, [faults[4]]),
+      (5, [faults[5]]),
+    ],
+  )
+}
+
+test "a list is refused whole if it isn't one, or has the wrong size" {
+  expect kept("[]", samples) == :rows([], [])
+  expect kept(`{}`, samples) == :whole(["must be a list"])
+
+  source = `[{"id": 1, "mass": 1}, {"id": 2, "mass": 1}, {"id": 1, "mass": 1}]`
+  expect kept(source, input => by_id(input, check_sample, max: 2))
+    == :whole(["must have at most 2 items", "[2].id: repeats [0]"])
+  expect kept("[]", input => input.rows(check_sample, min: 1))
+    == :whole(["must have at least 1 item"])
+}
+
+fn light_samples(input: Input) -> Rows {
+  var rows = samples(input)
+  masses = rows.column(mass_of)
+  rows.rule(masses, cells => check_total(cells, 5))
+  rows
+}
+
+test "it's refused whole if a rule across rows failed or was skipped" {
+  bad_ph = "[0].ph: must be at most 14"
+  expect kept(`[{"id": 1, "mass": 2, "ph": 15}, {"id": 2, "mass": 3}]`, light_samples)
+    == :rows([(1, 2)], [(0, [bad_ph])])
+  expect kept(`[{"id": 1, "mass": 2, "ph": 15}, {"id": 2, "mass": 4}]`, light_samples)
+    == :whole([bad_ph, "too_heavy"])
+  expect kept(`[{"id": 1, "mass": 2}, {"id": 2, "mass": "x"}]`, light_samples)
+    == :whole(["[1].mass: must be a whole number"])
+}
+
+// Returns a field that failed in a record of its own.
+fn failed_field() -> Field<Int> {
+  validate.run(Value.record(Map()), (input: Input) => {
+    var form = input.record()
+    mass = mass_of(edit form)
+    _ = form.finish() catch _ { return mass }
+    panic("there's no mass")
+  })
+}
+
+fn check_scaled(input: Input, scale: Field<Int>) -> Int {
+  var form = input.record()
+  _ = id_of(edit form)
+  mass = mass_of(edit form)
+  scaled = form.rule(mass, scale, (a, b) => a * b)
+  form.finish().get(scaled)
+}
+
+test "a row says that a check couldn't run only if nothing else is wrong with it" {
+  scale = failed_field()
+  source = `[{"id": 1, "mass": 1}, {"id": 2, "mass": -1}, {"id": 1, "mass": 1}]`
+  expect kept(source, input => by_id(input, row => check_scaled(row, scale))) == :rows(
+    [],
+    [
+      (0, ["[0]: a check couldn't run"]),
+      (1, ["[1].mass: must be at least 0"]),
+      (2, ["[2].id: repeats [0]"]),
+    ],
+  )
 }
