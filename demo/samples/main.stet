@@ -3,12 +3,11 @@ import csv
 import io
 import validate { Value }
 
-type Problem = repeated_id | tare_exceeds_gross
+type Problem = tare_exceeds_gross
 
 Problem is Shown {
   fn text(self) -> Text {
     match self {
-      :repeated_id => "is the id of an earlier sample"
       :tare_exceeds_gross => "is more than the gross mass"
     }
   }
@@ -24,18 +23,12 @@ fn net_mass(gross: F64, tare: F64) -> F64 {
   gross - tare
 }
 
-// An id is remembered even if the rest of its row is bad, so one run finds every repeat.
-fn check_id(input: Input, edit seen: Set<Text>) -> Text {
-  id = input.text(min: 1)
-  if seen.has(id) { fail Problem.repeated_id }
-  seen.add(id)
-  id
-}
+fn check_id(input: Input) -> Text { input.text(min: 1) }
 
-fn check_sample(input: Input, edit seen: Set<Text>) -> Sample {
+fn check_sample(input: Input) -> Sample {
   // A misspelled "ph" column would otherwise be dropped without a word.
   var form = input.record(unknown_fields: :refuse)
-  id = form.field("id", cell => check_id(cell, edit seen))
+  id = form.field("id", check_id)
   material = form.field("material", cell => cell.one_of(Material.all))
   gross = form.field("gross_grams", cell => cell.parse_float(min: 0))
   tare = form.field("tare_grams", cell => cell.parse_float(min: 0))
@@ -51,9 +44,10 @@ fn check_sample(input: Input, edit seen: Set<Text>) -> Sample {
   }
 }
 
-fn check_samples(input: Input) -> List<Sample> {
-  var seen = Set<Text>()
-  input.list(row => check_sample(row, edit seen))
+fn check_samples(input: Input) -> validate.Rows<Sample, Problem> {
+  var rows = input.rows(check_sample)
+  rows.key(row => row.field("id", check_id), at: "id")
+  rows
 }
 
 // Returns a list with a record for each row, in which a blank cell is null.
@@ -71,20 +65,20 @@ fn read_rows(text: Str) -> Value {
   :list(rows)
 }
 
+fn summary(samples: validate.Sifted<Sample, Problem>) -> Text {
+  ready = "{samples.accepted.size.with_noun("sample", "samples")} ready to import"
+  if samples.refused.is_empty() { return ready }
+  "{ready}, {samples.refused.size.with_commas()} refused"
+}
+
 fn main() -> u8 {
   [file] = Env.args() else {
     Log.line("usage: samples FILE.csv")
     return 2
   }
 
-  samples = validate.run(
-    read_rows(io.read_text("{file}")),
-    check_samples,
-  ) catch validate.Invalid(report) {
-    Console.print("{report}")
-    return 1
-  }
-
-  Console.print("{samples.size.with_noun("sample", "samples")} ready to import")
-  0
+  samples = validate.keep_good_rows(read_rows(io.read_text("{file}")), check_samples)
+  for row in samples.refused { Console.print("{row.report}") }
+  Console.print(summary(samples))
+  if samples.refused.is_empty() { 0 } else { 1 }
 }
