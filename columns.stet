@@ -3,7 +3,7 @@ part of validate
 
 // Gathers the field that `picker` returns from every row, in order. The column has passed if that
 // field did in each row, whatever else failed or repeated.
-pub fn Rows.column<T, E: Owned, F>(edit self, picker: Picker<F, E>) -> Field<List<F>> {
+pub fn Rows.column<T, E: Owned, F: Owned>(edit self, picker: Picker<F, E>) -> Field<List<F>> {
   var column = Field<List<F>> { value: some([]) }
   for index in 0..@rows.size { column = with_cell<F>(column, @pick<F>(index, picker)) }
   column

@@ -30,7 +30,7 @@ pub type Field<T> {
   value: T?,
   // If there's no value, how many skipped checks lie between this field and a real failure.
   distance: Int = 0,
-  // Whether this is an optional field that was left out, or is zipped with one. It's then no key.
+  // Whether this is an optional field that a `Row` lacks, or is zipped with one. It makes no key.
   has_gap: Bool = false,
 }
 
@@ -114,11 +114,9 @@ pub fn Form.optional<E: Owned, T>(edit self, name: Str, validator: Validator<T, 
 
   claim @has_asked_for(name, old self)
 
-  given = find_field(@fields, name, @blank_text)
-  if given is none | some(:null) {
-    // It may be there, as null or as a blank.
-    if given is not none or @blank_text == :leave_out { @mark_known(name) }
-    return Field { value: some(none), has_gap: true }
+  if find_field(@fields, name, @blank_text) is none {
+    if @blank_text == :leave_out { @mark_known(name) }  // It may be there, but blank.
+    return Field { value: some(none) }
   }
 
   @field<T?>(name, input => input.optional<T>(validator))

@@ -5,7 +5,11 @@ part of validate
 // the checked value of the field that `picker` returns, which may be a `zip` of several.
 //
 // A row has its key whenever those fields passed and none was left out, whatever else is wrong.
-pub fn Rows.key<T, E: Owned, K: Key + Copy>(edit self, picker: Picker<K, E>, at: Str? = none) {
+pub fn Rows.key<T, E: Owned, K: Key + Copy + Owned>(
+  edit self,
+  picker: Picker<K, E>,
+  at: Str? = none,
+) {
   path: Steps = if at is some(name) { [Frozen.of(:field(name))] } else { [] }
   var first_rows = Map<K, Size>()
   for index in 0..@rows.size {

@@ -2,7 +2,7 @@
 // The model is written from SPEC.md and NOTES.md. It passes whole paths downward, where the package
 // builds them on the way back, and it shares only the data types.
 import random
-import validate { BlankText, Failure, Field, Input, Invalid, Reason, Step, Value }
+import validate { BlankText, Failure, Field, Input, Invalid, Reason, Row, Rows, Step, Value }
 
 type Problem = odd | unequal
 type Name = a | b | c
@@ -22,6 +22,19 @@ type Shape =
   | headed(head: Shape, body: Shape)
   // A record whose value is a field further out, which it gets with no rule.
   | borrowed(outer: u8)
+  | rows(Batch)
+
+// A list with keys and rules. They check each field that they name as a `cell`, which needn't be
+// how the row checks it.
+data Batch { row: Shape, cell: Shape, checks: List<ListCheck>, blank_text: BlankText }
+
+type ListCheck =
+  | key(first: Name, second: Name?, at: Name?)
+  // Every row's field has to equal a field further out, or else the first row's.
+  | rule(column: Name, outer: u8?)
+
+// To keys and rules, this field is optional and the others are required.
+const optional_cell = Name.b
 
 type Check = member(Member) | rule(Rule)
 
@@ -57,6 +70,7 @@ type Order = written | backward | shuffled(seed: u64)
 type Outside = passed | failed | skipped
 
 const max_items = 2
+const max_rows = 3
 
 // Runs a shape through the package.
 fn validated(input: Input<Problem>, shape: Shape, outer: [Field<Value?>], order: Order) -> Value
@@ -99,8 +113,69 @@ fn validated(input: Input<Problem>, shape: Shape, outer: [Field<Value?>], order:
       form.finish().get(body)
     }
     :borrowed(number) => input.record().finish().get(picked(outer, number)) else :null
+    :rows(batch) => :list(validated_rows(input, batch, outer, order).finish())
   }
 }
+
+fn validated_rows(
+  input: Input<Problem>,
+  batch: Batch,
+  outer: [Field<Value?>],
+  order: Order,
+) -> Rows<Value, Problem> fails Invalid<Problem> {
+  var rows = input.rows(
+    part => validated(part, batch.row, outer, order),
+    max: max_rows,
+    blank_text: batch.blank_text,
+  )
+  for position in in_turn(List.filled(batch.checks.size, List<Need>()), order) {
+    match batch.checks[position] {
+      :key(first, second, at) => rows.key(at: at?.name, row => {
+        a = validated_cell(edit row, first, batch.cell, outer, order)
+        a.zip(
+          if second is some(name) {
+            validated_cell(edit row, name, batch.cell, outer, order)
+          } else {
+            a
+          }
+        )
+      })
+      :rule(name, further_out) => {
+        column = rows.column(row => validated_cell(edit row, name, batch.cell, outer, order))
+        if further_out is some(number) {
+          rows.rule_with(column, picked(outer, number), (cells, wanted) => {
+            if not all_equal(cells, wanted.map(spelling)) { fail Problem.unequal }
+          })
+        } else {
+          rows.rule(column, cells => {
+            if not all_equal(cells, cells.first() else none) { fail Problem.odd }
+          })
+        }
+      }
+    }
+  }
+
+  rows
+}
+
+fn validated_cell(
+  edit row: Row<Problem>,
+  name: Name,
+  shape: Shape,
+  outer: [Field<Value?>],
+  order: Order,
+) -> Field<Text?> {
+  if name == optional_cell {
+    row.optional(name.name, part => spelling(validated(part, shape, outer, order)))
+  } else {
+    row.field(name.name, part => some(spelling(validated(part, shape, outer, order))))
+  }
+}
+
+// A Value can't be a key, since it may hold a float or a Map.
+fn spelling(value: Value) -> Text { "{value}" }
+
+fn all_equal(cells: [Text?], wanted: Text?) -> Bool { cells.all(cell => cell == wanted) }
 
 fn validated_record(
   input: Input<Problem>,
@@ -175,6 +250,15 @@ data Found {
   skip_count: Int = 0,
   // The records that hold a check which was skipped for want of a field outside the value.
   stranded: List<List<Step>> = [],
+  // The lists that hold a rule which was skipped because a row isn't a record.
+  unexplained: List<List<Step>> = [],
+}
+
+fn Found.add(edit self, other: Found) {
+  @failures.extend(other.failures)
+  @skip_count += other.skip_count
+  @stranded.extend(other.stranded)
+  @unexplained.extend(other.unexplained)
 }
 
 // A field that didn't pass has no outcome, and an optional one that's absent has some(none).
@@ -211,7 +295,9 @@ fn model(
 
       Value.list(kept)
     }
-    (:list(_), _) => refused(path, :expected(:list), edit found)
+    (:rows(batch), :list(items)) =>
+      Value.list(model_rows(items, batch, outer, path, edit found).rows.filter_map(row => row))
+    (:list(_) | :rows(_), _) => refused(path, :expected(:list), edit found)
     (:dictionary(inner), :record(items)) => {
       if items.size > max_items { _ = refused(path, :too_many(max_items), edit found) }
       var kept = Map<Text, Value>()
@@ -280,15 +366,7 @@ fn model_record(
   path: [Step],
   edit found: Found,
 ) -> Value {
-  // The checks see the record as if its blanks had been left out.
-  var filled = copy given
-  if blank_text == :leave_out {
-    filled.retain(
-      (_, value) => value is not :text(text)
-        or text.bytes.any(byte => byte is not ' ' | '\t' | '\n' | '\r' | 0x0c)
-    )
-  }
-
+  filled = without_blanks(given, blank_text)
   var own = List<Known>()
   for position, check in checks {
     needed = check.needs(position).map(need => match need {
@@ -316,6 +394,123 @@ fn model_record(
   }
 
   :list(own.filter_map(field => field.outcome.map(value => value else Value.null)))
+}
+
+// The checks see the record as if its blanks had been left out.
+fn without_blanks(given: Map<Text, Value>, blank_text: BlankText) -> Map<Text, Value> {
+  var filled = copy given
+  if blank_text == :leave_out {
+    filled.retain(
+      (_, value) => value is not :text(text)
+        or text.bytes.any(byte => byte is not ' ' | '\t' | '\n' | '\r' | 0x0c)
+    )
+  }
+
+  filled
+}
+
+// Each row's value if it's accepted, and whether the list as a whole may stand.
+data Verdicts { rows: List<Value?>, is_refused_whole: Bool }
+
+// This goes a row at a time and searches the earlier rows, where the package goes a key at a time.
+fn model_rows(
+  items: [Value],
+  batch: Batch,
+  outer: [Known],
+  path: [Step],
+  edit found: Found,
+) -> Verdicts {
+  if items.size > max_rows { _ = refused(path, :too_many(max_rows), edit found) }
+
+  var rows = List<Value?>(), cells = List<Map<Name, Text?>>()
+  for index, item in items {
+    here: List<Step> = path + [:index(index)]
+    var own = Found {}
+    made = model(item, batch.row, outer, here, edit own)
+    cells.push(model_cells(item, batch, outer, here, edit own))
+    for check in batch.checks {
+      :key(first, second, at) = check else continue
+      earlier = cells[..index].find_where(other => [first, second else first].all(name => {
+        cells[index].get(name) is some(some(text))
+          and other.get(name) is some(some(same))
+          and same == text
+      })) else continue
+
+      place: List<Step> = if at is some(name) { here + [:field(name.name)] } else { here }
+      _ = refused(place, :repeats(earlier), edit own)
+    }
+
+    rows.push(if own.failures.is_empty() and own.skip_count == 0 { made } else { none })
+    found.add(own)
+  }
+
+  var of_rules = Found {}
+  for check in batch.checks {
+    :rule(name, further_out) = check else continue
+    var needed = List<Known>()
+    if further_out is some(number) { needed.push(picked(outer, number)) }
+    if cells.any(row => not row.has(name)) or needed.any(field => field.outcome is none) {
+      skip(needed, path, edit of_rules)
+      continue
+    }
+
+    column = cells.map(row => copy row[name])
+    if needed is [Known { outcome: some(wanted), .. }] {
+      if not all_equal(column, wanted.map(spelling)) {
+        _ = refused(path, :custom(:unequal), edit of_rules)
+      }
+    } else if not all_equal(column, column.first() else none) {
+      _ = refused(path, :custom(:odd), edit of_rules)
+    }
+  }
+
+  // A row may pass without being a record, and then no failure lies behind the skip.
+  if of_rules.skip_count > 0 and items.any(item => item is not :record(_)) {
+    of_rules.unexplained.push(path)
+  }
+
+  found.add(of_rules)
+  Verdicts { rows, is_refused_whole: items.size > max_rows or of_rules != Found {} }
+}
+
+// Returns those fields of a row that keys and rules name, and that passed. `own` is what the row's
+// validator found, and gains what's wrong with any field that it doesn't speak of.
+fn model_cells(
+  item: Value,
+  batch: Batch,
+  outer: [Known],
+  path: [Step],
+  edit own: Found,
+) -> Map<Name, Text?> {
+  var cells = Map<Name, Text?>()
+  :record(given) = item else return cells
+  filled = without_blanks(given, batch.blank_text)
+  for name in batch.checks.flat_map(ListCheck.names) {
+    if name == optional_cell and filled.get(name.name) is none | some(:null) {
+      cells[name] = none
+      continue
+    }
+
+    var aside = Found {}
+    field = model_field(filled, name.name, batch.cell, outer, path, edit aside)
+    if field.outcome is some(made) { cells[name] = made.map(spelling) }
+    is_reported = own.failures.any(finding => match finding.path.get(path.size) {
+      some(step) => step == :field(name.name)
+      none => finding.reason is :no_match(_)
+    })
+
+    if is_reported { aside.failures.clear() }
+    own.add(aside)
+  }
+
+  cells
+}
+
+fn ListCheck.names(self) -> List<Name> {
+  match self {
+    :key(first, some(second), _) => [first, second]
+    :key(name, none, _) | :rule(name, _) => [name]
+  }
 }
 
 fn model_rule(needed: [Known], at: Name?, path: [Step], edit found: Found) -> Known {
@@ -404,6 +599,8 @@ fn input_for(shape: Shape, edit rng: random.Rng) -> Value {
       ("head", input_for(head, edit rng)),
     ]))
     :borrowed(_) => :record(Map())
+    :rows(batch) =>
+      :list(List.filled_by(rng.below(max_rows + 2), _ => input_for(batch.row, edit rng)))
   }
 }
 
@@ -425,6 +622,10 @@ fn field_from(outside: Outside) -> Field<Value?> {
 
     panic("a field is missing")
   })
+}
+
+fn known_from(outside: Outside) -> Known {
+  Known { outcome: if outside == :passed { some(some(:int(0))) } else { none }, is_outside: true }
 }
 
 fn outcome(value: Value, shape: Shape, outside: Outside, order: Order) -> (Value?, List<Finding>) {
@@ -468,14 +669,20 @@ fn path_key(path: [Step]) -> List<Text> {
 
 fn expect_as_modeled(value: Value, shape: Shape, outside: Outside) {
   var found = Found {}
-  zero: Value?? = if outside == :passed { some(some(:int(0))) } else { none }
-  modeled = model(value, shape, [Known { outcome: zero, is_outside: true }], [], edit found)
+  modeled = model(value, shape, [known_from(outside)], [], edit found)
   (made, failures) = outcome(value, shape, outside, :written)
   expect made == modeled
   if modeled is none and found.failures.is_empty() {
+    // A list that lacks a record is as near to the cause as a rule that needs a failed field.
+    nearest = if outside == :skipped and not found.unexplained.is_empty() {
+      found.unexplained
+    } else {
+      found.stranded + found.unexplained
+    }
+
     expect failures is [Finding { path, reason, .. }]
       and "{reason}" == "a check couldn't run"
-      and found.stranded.min_by(path_key) == path
+      and nearest.min_by(path_key) == path
   } else {
     expect failures == found.failures
   }
@@ -594,5 +801,108 @@ test "a form knows just the tags that chose it" (seed: u64) {
     value = input_for(shape, edit rng)
     expect_as_modeled(value, shape, :passed)
     expect_same_reordered(value, shape, :passed, edit rng)
+  }
+}
+
+// Nor do their rows often have the fields that the keys and rules name.
+fn any_batch(depth: Int, edit rng: random.Rng) -> Batch {
+  cell: Shape = match rng.below(6) {
+    0 if depth > 0 => :rows(any_batch(depth - 1, edit rng))
+    1 => shape_with_skips(rng.below(2), edit rng)
+    else => :even
+  }
+
+  blank_text = BlankText.all[rng.below(2)]
+  var members = Name.all.map(name => Check.member(Member {
+    name,
+    shape: cell,
+    is_optional: name == optional_cell,
+  }))
+
+  if rng.below(8) == 0 { _ = members.pop() }
+  if rng.below(4) == 0 { members.push(:rule(any_rule(edit rng))) }
+  form = Shape.record(members, false, blank_text)
+  row: Shape = match rng.below(6) {
+    0 => :optional(form)
+    1 => :either(:even, form)
+    2 => :tagged(Tag { name: :kind, shape: :even }, form, form)
+    else => form
+  }
+
+  Batch {
+    row,
+    cell,
+    checks: List.filled_by(rng.below(4), _ => any_list_check(edit rng)),
+    blank_text,
+  }
+}
+
+fn any_list_check(edit rng: random.Rng) -> ListCheck {
+  name = Name.all[rng.below(3)]
+  if rng.below(3) == 0 {
+    return :rule(name, if rng.below(2) == 0 { 0 } else { none })
+  }
+
+  :key(name, Name.all.get(rng.below(6)), Name.all.get(rng.below(4)))
+}
+
+test "keys and rules across rows are the model's, in any order" (outside: Outside, seed: u64) {
+  var rng = random.new(seed)
+  for _ in 0..20 {
+    shape = Shape.rows(any_batch(1, edit rng))
+    value = input_for(shape, edit rng)
+    expect_as_modeled(value, shape, outside)
+    expect_same_reordered(value, shape, outside, edit rng)
+  }
+}
+
+fn expect_kept_as_modeled(value: Value, batch: Batch, outside: Outside) {
+  var found = Found {}
+  verdicts = if value is :list(items) {
+    model_rows(items, batch, [known_from(outside)], [], edit found)
+  } else {
+    Verdicts { rows: [], is_refused_whole: true }
+  }
+
+  outer = [field_from(outside)]
+  sifted = validate.keep_good_rows<Value, Problem>(
+    value,
+    input => validated_rows(input, batch, outer, :written),
+  ) catch report {
+    expect verdicts.is_refused_whole
+    expect findings(report) == outcome(value, :rows(batch), outside, :written).1
+    return
+  }
+
+  var accepted = List<(Int, Value)>(), reports = List<(Int, List<Finding>)>()
+  for index, row in verdicts.rows {
+    match row {
+      some(made) => accepted.push((index, made))
+      none =>
+        reports.push((index, found.failures.filter(one => one.path.first() == Step.index(index))))
+    }
+  }
+
+  expect not verdicts.is_refused_whole
+  expect sifted.accepted.map(row => (Int(row.index), row.value)) == accepted
+  expect sifted.refused.map(row => Int(row.index)) == reports.map(report => report.0)
+  for at, (index, modeled) in reports {
+    report = sifted.refused[at].report
+    if modeled.is_empty() {
+      expect report.failures is [only]
+        and only.reason is :skipped(_)
+        and only.path[0] is :index(first)
+        and first == index
+    } else {
+      expect findings(report) == modeled
+    }
+  }
+}
+
+test "the rows that are kept and refused are the model's" (outside: Outside, seed: u64) {
+  var rng = random.new(seed)
+  for _ in 0..20 {
+    batch = any_batch(1, edit rng)
+    expect_kept_as_modeled(input_for(:rows(batch), edit rng), batch, outside)
   }
 }

@@ -1,5 +1,5 @@
 // Keys, rules across rows and keeping the good rows, as an importer of samples would use them.
-import validate { Form, Field, Invalid, Validator, Value }
+import validate { Field, Invalid, Row, Validator, Value }
 
 type Problem = too_heavy
 type Input = validate.Input<Problem>
@@ -13,15 +13,17 @@ fn complaints<T>(source: Str, validator: Validator<T, Problem>) -> List<Text> {
   []
 }
 
-fn id_of(edit row: Form<Problem>) -> Field<Int> { row.field("id", Input.parse_int) }
+fn check_mass(input: Input) -> Int { input.int(min: 0) }
 
-fn mass_of(edit row: Form<Problem>) -> Field<Int> { row.field("mass", cell => cell.int(min: 0)) }
+fn id_of(edit row: Row<Problem>) -> Field<Int> { row.field("id", Input.parse_int) }
+
+fn mass_of(edit row: Row<Problem>) -> Field<Int> { row.field("mass", check_mass) }
 
 // A sample's value is its id.
 fn check_sample(input: Input) -> Int {
   var form = input.record()
-  id = id_of(edit form)
-  _ = mass_of(edit form)
+  id = form.field("id", Input.parse_int)
+  _ = form.field("mass", check_mass)
   _ = form.optional("ph", cell => cell.int(0, 14))
   form.finish().get(id)
 }
@@ -119,7 +121,7 @@ test "a row has no key if any of the key's fields is left out" {
 
 fn check_material(input: Input, word: Str) -> Int {
   var form = input.record()
-  id = id_of(edit form)
+  id = form.field("id", Input.parse_int)
   _ = form.field("material", cell => cell.one_of([word]))
   form.finish().get(id)
 }
@@ -168,6 +170,16 @@ test "a failure that only a key finds is reported once, and before the row's rep
     "[1].id: repeats [0]",
     "[2]: must be a record",
   ]
+}
+
+test "it's also reported once if one key names the field twice" {
+  lines = complaints(`[{"id": 1, "mass": 1}]`, input => {
+    var rows = input.rows(check_sample)
+    rows.key(row => row.field("code", Input.int).zip(row.field("code", Input.int)))
+    rows.finish()
+  })
+
+  expect lines == ["[0].code: is required"]
 }
 
 test "a row that may be null has no key" {
@@ -310,7 +322,7 @@ test "it's refused whole if a rule across rows failed or was skipped" {
 fn failed_field() -> Field<Int> {
   validate.run(Value.record(Map()), (input: Input) => {
     var form = input.record()
-    mass = mass_of(edit form)
+    mass = form.field("mass", check_mass)
     _ = form.finish() catch _ { return mass }
     panic("there's no mass")
   })
@@ -318,8 +330,8 @@ fn failed_field() -> Field<Int> {
 
 fn check_scaled(input: Input, scale: Field<Int>) -> Int {
   var form = input.record()
-  _ = id_of(edit form)
-  mass = mass_of(edit form)
+  _ = form.field("id", Input.parse_int)
+  mass = form.field("mass", check_mass)
   scaled = form.rule(mass, scale, (a, b) => a * b)
   form.finish().get(scaled)
 }
