@@ -64,6 +64,43 @@ fn confirm_wrong_codes() {
   }
 }
 
+// No two rows may start together, and the ends may not add up to less than the starts.
+fn distinct_spans(input: Input) -> validate.Rows<Int, Problem> {
+  var rows = input.rows(span)
+  rows.key(row => row.field("start", Input.int), at: "start")
+  starts = rows.column(row => row.field("start", Input.int))
+  ends = rows.column(row => row.field("end", Input.int))
+  rows.rule_with(starts, ends, (a, b) => {
+    if b.sum() < a.sum() { fail Problem.backward }
+  })
+
+  rows
+}
+
+fn confirm_keys_and_totals() {
+  half = row_count / 2
+  twice = Value.list(List.filled_by(row_count, row => record(row % half, row)))
+  sifted = validate.keep_good_rows(twice, distinct_spans)
+  confirm(sifted.accepted.size == half and sifted.refused.size == half, "repeated rows")
+
+  backward = Value.list(List.filled(row_count, record(0, -1)))
+  whole = failures(backward, input => distinct_spans(input).finish())
+  confirm(whole.size == 2 * row_count and "{whole[whole.size - 1]}" == "backward", "a bad total")
+}
+
+// A search of the row's failures for each of the key's would take hours.
+fn confirm_large_key() {
+  items = Value.list(List.filled(row_count, Value.null))
+  one_row = Value.list([:record(Map.of_pairs([("a", items), ("b", items)]))])
+  found = failures(one_row, input => {
+    var rows = input.rows(tags)
+    rows.key(row => row.field("b", field => field.list(Input.text)))
+    rows.finish()
+  })
+
+  confirm(found.size == 2 * row_count, "a key with many failures")
+}
+
 fn main() {
   good = Value.list(List.filled_by(row_count, row => record(row, row + 1)))
   confirm(validate.run(good, spans).sum() == row_count, "good rows")
@@ -85,4 +122,6 @@ fn main() {
   confirm(named.size == row_count and named.all(failure => "{failure}".size < 300), "a long name")
 
   confirm_wrong_codes()
+  confirm_keys_and_totals()
+  confirm_large_key()
 }

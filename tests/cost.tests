@@ -27,7 +27,7 @@ test "a long name above many bad items doesn't fill the memory" {
 }
 
 // Each way that a failure is passed outward.
-type Layer = dictionary | list | field | optional | tag | tagged | rule | either | both
+type Layer = dictionary | list | rows | field | optional | tag | tagged | rule | either | both
 
 // Checks each layer in turn, and then a list of texts.
 fn check_layers(input: Input<Problem>, layers: [Layer], name: Str) -> Int
@@ -37,6 +37,7 @@ fn check_layers(input: Input<Problem>, layers: [Layer], name: Str) -> Int
   match layer {
     :dictionary => input.dictionary(part => check_layers(part, rest, name)).size
     :list => input.list(part => check_layers(part, rest, name)).size
+    :rows => input.rows(part => check_layers(part, rest, name)).finish().size
     :tag => input.tag(name, part => check_layers(part, rest, name))
     :tagged => input.tagged(name, part => check_layers(part, rest, name)).tag
     :either => input.either(Input.int, same => check_layers(same, rest, name))
@@ -69,7 +70,7 @@ fn cost_of_layers(layers: [Layer], name_size: Size, bad_items: Size) -> Int {
   for layer in reverse layers {
     value = match layer {
       :either | :both => value
-      :list => :list([value])
+      :list | :rows => :list([value])
       :dictionary | :field | :optional | :tag | :tagged | :rule => record_of(name, value)
     }
   }
@@ -86,6 +87,21 @@ test "more failures cost the same, however long the names above them are" (layer
     cost_of_layers(layers[..depth], name_size, 20) - cost_of_layers(layers[..depth], name_size, 10)
   })
 
+  expect extra[0] == extra[1]
+}
+
+fn cost_of_repeats(name_size: Size, row_count: Size) -> Int {
+  name = "x".repeat(name_size)
+  cost(:list(List.filled(row_count, record_of(name, :int(0)))), input => {
+    var rows = input.rows(row => row.tag(name, Input.int))
+    rows.key(row => row.field(name, Input.int), at: name)
+    rows.finish().size
+  })
+}
+
+test "more repeats cost the same, however long the name that they're reported at is" {
+  _ = cost_of_repeats(1_000, 2)  // The first run allocates more, as above.
+  extra = [1_000, 5_000].map(size => cost_of_repeats(size, 20) - cost_of_repeats(size, 10))
   expect extra[0] == extra[1]
 }
 
