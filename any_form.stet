@@ -178,7 +178,12 @@ pub spec fn can_be_written(checks: [Check], order: [Size]) -> Bool {
 }
 
 // What a check comes to: its value if it passed, and otherwise what it found.
-pub spec data Outcome { value: Item??, distance: Int, found: Account<Problem> }
+pub spec data Outcome {
+  value: Item??,
+  distance: Int,
+  found: Account<Problem>,
+  has_gap: Bool = false,
+}
 
 // This goes by the input and the checks that are needed. It knows of no order, and no other check.
 pub spec fn outcome(
@@ -210,7 +215,10 @@ pub spec fn outcome(
       number,
       tests,
     )
-    some(:outer(field)) => Outcome { value: field.state().0, distance: field.state().1, found: [] }
+    some(:outer(field)) => {
+      (value, distance, has_gap) = field.state()
+      Outcome { value, distance, found: [], has_gap }
+    }
     else => passed(none)  // No such check can be written.
   }
 }
@@ -270,7 +278,7 @@ spec fn failed(found: Account<Problem>) -> Outcome {
 spec fn skipped(distance: Int) -> Outcome { failed([([], :skipped(distance))]) }
 
 pub spec fn is_field(field: Field<Item?>, outcome: Outcome) -> Bool {
-  identical(field.state(), (outcome.value, outcome.distance))
+  identical(field.state(), (outcome.value, outcome.distance, outcome.has_gap))
 }
 
 // What each check finds, in turn.

@@ -75,6 +75,7 @@ pub fn Form.field<E: Owned, T>(edit self, name: Str, validator: Validator<T, E>)
   )
   claim result.distance
     == distance_past<E>(field_failures<T, E>(@fields, name, @blank_text, validator))
+  claim not result.has_gap
   claim @has_asked_for(name, old self)
 
   @mark_known(name)
@@ -112,6 +113,7 @@ pub fn Form.optional<E: Owned, T>(edit self, name: Str, validator: Validator<T, 
       distance_past<E>(field_failures<T, E>(@fields, name, @blank_text, validator))
     }
 
+  claim not result.has_gap
   claim @has_asked_for(name, old self)
 
   if find_field(@fields, name, @blank_text) is none {
@@ -268,6 +270,6 @@ internal spec fn Form.blanks(self) -> BlankText { @blank_text }
 
 internal spec fn Input.has_tag(self, name: Str) -> Bool { @tags.has(name) }
 
-internal spec fn Field.state(self) -> (T?, Int) { (@value, @distance) }
+internal spec fn Field.state(self) -> (T?, Int, Bool) { (@value, @distance, @has_gap) }
 
 internal spec fn input_of<E: Owned>(value: Value) -> Input<E> { Input { value } }

@@ -10,9 +10,38 @@ pub fn Rows.key<T, E: Owned, K: Key + Copy + Owned>(
   picker: Picker<K, E>,
   at: Str? = none,
 ) {
+  spec before = old self
+
+  claim identical(self, Rows { ..old self, rows: @rows })
+  claim every i in 0..@rows.size { @has_picked<K>(i, picker, before) }
+  claim every i, row in @rows {
+    identical(
+      row.repeats,
+      before.rows[i].repeats + repeat_at<K, E>(before.keys<K>(picker), i, path_to(at)),
+    )
+  }
+
   path: Steps = if at is some(name) { [Frozen.of(:field(name))] } else { [] }
   var first_rows = Map<K, Size>()
   for index in 0..@rows.size {
+    invariant identical(self, Rows { ..before, rows: @rows })
+    invariant every i in index..@rows.size { identical(@rows[i], before.rows[i]) }
+    invariant every i in 0..index { @has_picked<K>(i, picker, before) }
+    invariant every i in 0..index {
+      identical(
+        @rows[i].repeats,
+        before.rows[i].repeats + repeat_at<K, E>(before.keys<K>(picker), i, path),
+      )
+    }
+
+    invariant every i in 0..index {
+      if before.keys<K>(picker)[i] is some(seen) { first_rows.has(seen) }
+    }
+
+    invariant every seen, row in first_rows {
+      row < index and before.keys<K>(picker).find(some(seen)) == row
+    }
+
     key = @pick<K>(index, picker).into_key() else continue
     first = first_rows.get_or_insert(key, index)
     if first != index {
@@ -23,4 +52,21 @@ pub fn Rows.key<T, E: Owned, K: Key + Copy + Owned>(
 
 fn Field.into_key(take self) -> T? {
   if @has_gap { none } else { take @value }
+}
+
+// Each row's key, if it has one.
+internal spec fn Rows.keys<T, E: Owned, K: Owned>(self, picker: Picker<K, E>) -> List<K?> {
+  range_list(0, @rows.size).map(index => {
+    field = @picked<K>(index, picker).0
+    if field.has_gap { none } else { field.value }
+  })
+}
+
+// A failure if this row has a key, and isn't the first to have it.
+spec fn repeat_at<K: Key, E: Owned>(keys: [K?], index: Size, path: Steps) -> List<Failure<E>> {
+  if keys.get(index) is some(some(key)) and keys.find(some(key)) is some(first) and first < index {
+    [Failure { path, reason: :repeats(first) }]
+  } else {
+    []
+  }
 }

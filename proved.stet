@@ -2,6 +2,7 @@
 // the package's users can't import it.
 import ./any_blank
 import ./any_order
+import ./any_rows
 import ./validate { Field, Input, Invalid, Validator, Value }
 
 pub data Problem { code: Int }

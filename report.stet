@@ -243,3 +243,12 @@ internal proof fn account_of_real_failures<E: Owned>(failures: [Failure<E>]) {
 
   if not failures.is_empty() { account_of_real_failures<E>(failures[..failures.size - 1]) }
 }
+
+proof fn real_failures_under<E: Owned>(start: [Frozen<Step>], failures: [Failure<E>]) {
+  claim identical(
+    without_skips(account_under(start, failures)),
+    account_under(start, real_failures(failures)),
+  )
+
+  if not failures.is_empty() { real_failures_under<E>(start, failures[..failures.size - 1]) }
+}

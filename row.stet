@@ -15,6 +15,18 @@ pub type Picker<F, E: Owned> = fn(edit Row<E>) -> Field<F>
 
 // Checks a field that has to be there, as a form does.
 pub fn Row.field<E: Owned, T>(edit self, name: Str, validator: Validator<T, E>) -> Field<T> {
+  claim result.has_passed()
+    == (not is_left_out(@fields, name, @blank_text)
+      and run<T, E>(@fields[name], validator) succeeds)
+  claim if result.value is some(made) {
+    identical(made, run<T, E>(@fields[name], validator)) and not result.has_gap
+  }
+
+  claim @has_reported<T>(name, validator, old self)
+
+  // A row never passes with a field that didn't.
+  claim result.has_passed() or not @reported.is_empty() or not @found.is_empty()
+
   var form = lenient_form<E>(@fields, @blank_text)
   field = form.field<T>(name, validator)
   @report_once(name, form.into_failures())
@@ -23,6 +35,24 @@ pub fn Row.field<E: Owned, T>(edit self, name: Str, validator: Validator<T, E>) 
 
 // Checks a field that may be left out or null. It passes as none then, and makes no key.
 pub fn Row.optional<E: Owned, T>(edit self, name: Str, validator: Validator<T, E>) -> Field<T?> {
+  spec is_absent = is_left_out(old @fields, name, old @blank_text) or (old @fields)[name] is :null
+
+  claim result.has_passed() == (is_absent or run<T, E>(@fields[name], validator) succeeds)
+  claim if result.value is some(made) {
+    result.has_gap == is_absent
+      and if is_absent {
+        made is none
+      } else {
+        identical(made, some(run<T, E>(@fields[name], validator)))
+      }
+  }
+
+  claim if is_absent {
+    identical(self, old self)
+  } else {
+    @has_reported<T>(name, validator, old self)
+  }
+
   if find_field(@fields, name, @blank_text) is none | some(:null) {
     return Field { value: some(none), has_gap: true }
   }
@@ -49,6 +79,11 @@ fn Row.report_once(edit self, name: Str, take failures: List<Failure<E>>) {
 // Says whether a row's failures already account for one of its fields. A row that matched no
 // alternative has its fields' failures inside that one.
 fn speaks_of<E: Owned>(failures: [Failure<E>], name: Str) -> Bool {
+  // A failure is never left out of a row that would then pass, or only say that it was skipped.
+  claim if result {
+    any failure in failures { not failure.is_skip() }
+  }
+
   failures.any(failure => match failure.path {
     [] => failure.reason is :no_match(_)
     [:field(first), ..] => first == name and not failure.is_skip()
@@ -68,4 +103,20 @@ fn pick_from<F: Owned, E: Owned>(
   var row = Row<E> { fields, blank_text, reported }
   field = picker(edit row)
   (field, take row.found)
+}
+
+// Says whether this is the same row as before, but with a field's failures if they were new.
+spec fn Row.has_reported<E: Owned, T>(
+  self,
+  name: Str,
+  validator: Validator<T, E>,
+  before: Row<E>,
+) -> Bool {
+  is_new = not speaks_of<E>(before.reported, name) and not speaks_of<E>(before.found, name)
+  identical(self, Row { ..before, found: @found })
+    and identical(
+      account(@found),
+      account(before.found)
+        + if is_new { field_failures<T, E>(@fields, name, @blank_text, validator) } else { [] },
+    )
 }

@@ -32,12 +32,29 @@ pub fn Input.rows<E: Owned, T>(
   max: Int = Int.max_value(),
   blank_text: BlankText = :keep,
 ) -> Rows<T, E> fails Invalid<E> {
+  claim succeeds == (@value is :list(_))
+  claim if fails report { report.says_only(:expected(:list)) }
+  claim if succeeds and @value is :list(values) {
+    identical(result.values, values[..])
+      and result.blank_text == blank_text
+      and identical(result.wrong_size, size_failures<E>(values.size, min, max))
+      and result.rule_failures.is_empty()
+      and every i, value in values { identical(result.rows[i], check_row<T, E>(value, row)) }
+  }
+
   :list(values) = @value else fail Invalid<E>.new(:expected(:list))
   rows = values.map(value => check_row<T, E>(value, row))
   Rows { values, blank_text, wrong_size: size_failures<E>(values.size, min, max), rows }
 }
 
 fn check_row<T, E: Owned>(value: Value, validator: Validator<T, E>) -> CheckedRow<T, E> {
+  claim result.repeats.is_empty()
+  claim if run<T, E>(value, validator) fails report {
+    identical(result.failures, report.failures)
+  } else {
+    result.failures.is_empty() and identical(result.value, some(run<T, E>(value, validator)))
+  }
+
   made = run<T, E>(value, validator) catch report {
     return CheckedRow { value: none, failures: report.failures }
   }
@@ -48,6 +65,11 @@ fn check_row<T, E: Owned>(value: Value, validator: Validator<T, E>) -> CheckedRo
 // Checks some fields of one row again, and adds any new failures to that row's.
 fn Rows.pick<T, E: Owned, F: Owned>(edit self, index: Size, picker: Picker<F, E>) -> Field<F> {
   require index < @rows.size
+  claim identical(result, (old self).picked<F>(index, picker).0)
+  claim identical(self, Rows { ..old self, rows: @rows })
+  claim @has_picked<F>(index, picker, old self)
+  claim identical(@rows[index].repeats, (old @rows)[index].repeats)
+  claim every i, row in old @rows { i == index or identical(@rows[i], row) }
 
   (field, found) = pick_from<F, E>(@values[index], @blank_text, @rows[index].failures, picker)
   @rows[index].failures.append(found)
@@ -57,11 +79,29 @@ fn Rows.pick<T, E: Owned, F: Owned>(edit self, index: Size, picker: Picker<F, E>
 // Returns every row's value, or fails with a wrong size, then each row's failures and repeats, and
 // then the failures of the rules.
 pub fn Rows.finish(take self) -> List<T> fails Invalid<E> {
+  claim succeeds == (@is_sound() and every row in @rows { row.has_passed() })
+  claim if succeeds {
+    result.size == @rows.size and every i, row in @rows { identical(some(result[i]), row.value) }
+  }
+
+  claim if fails report { @is_reported_by(report) }
+
+  spec list = self
   Rows { wrong_size, rows, rule_failures, .. } = take self
   var items = List<T>(), failures = wrong_size
   for index, row in take rows {
-    items.push(row.finish() catch report {
-      failures.append(report.under(:index(index)).failures)
+    invariant identical(
+      without_skips(account(failures)),
+      without_skips(account(list.wrong_size)) + row_failures<T, E>(list.rows[..index]),
+    )
+    invariant failures.is_empty()
+      == (list.wrong_size.is_empty() and every i in 0..index { list.rows[i].has_passed() })
+    invariant if failures.is_empty() {
+      items.size == index and every i in 0..index { identical(some(items[i]), list.rows[i].value) }
+    }
+
+    items.push(row.finish(index) catch report {
+      failures.append(report.failures)
       continue
     })
   }
@@ -71,10 +111,77 @@ pub fn Rows.finish(take self) -> List<T> fails Invalid<E> {
   items
 }
 
-fn CheckedRow.finish(take self) -> T fails Invalid<E> {
+fn CheckedRow.finish(take self, index: Size) -> T fails Invalid<E> {
+  claim succeeds == @has_passed()
+  claim if succeeds { identical(some(result), @value) }
+  claim if fails report {
+    identical(without_skips(account(report.failures)), @account_at(index))
+  }
+
   CheckedRow { value, failures: own, repeats } = take self
   var failures = own
   failures.append(repeats)
-  if not failures.is_empty() { fail Invalid<E>.of(failures) }
-  (take value) else never
+  if failures.is_empty() { return (take value) else never }
+
+  spec found = failures
+  report = Invalid<E>.of(failures)
+  prove identical(real_failures(report.failures), real_failures(found))
+  proof real_failures_under<E>([Frozen.of(:index(index))], report.failures)
+  fail report.under(:index(index))
+}
+
+// Says whether the list has the right size, and no rule that failed or was skipped.
+internal spec fn Rows.is_sound(self) -> Bool {
+  @wrong_size.is_empty() and @rule_failures.is_empty()
+}
+
+// Skips aside, the ordinary report has a wrong size, then the rows in turn, and then the rules.
+spec fn Rows.is_reported_by(self, report: Invalid<E>) -> Bool {
+  identical(
+    without_skips(account(report.failures)),
+    without_skips(account(@wrong_size))
+      + row_failures<T, E>(@rows)
+      + without_skips(account(@rule_failures)),
+  )
+}
+
+spec fn CheckedRow.has_passed(self) -> Bool { @failures.is_empty() and @repeats.is_empty() }
+
+// Skips aside, a row's own failures and then its repeats, under its index.
+spec fn CheckedRow.account_at(self, index: Size) -> Account<E> {
+  account_under([Frozen.of(:index(index))], real_failures(@failures + @repeats))
+}
+
+spec fn row_failures<T, E: Owned>(rows: [CheckedRow<T, E>]) -> Account<E> {
+  if rows.is_empty() { return [] }
+  last = rows.size - 1
+  row_failures<T, E>(rows[..last]) + rows[last].account_at(last)
+}
+
+// The field that a picker would choose from a row, and the failures that it would add.
+internal spec fn Rows.picked<T, E: Owned, F: Owned>(
+  self,
+  index: Int,
+  picker: Picker<F, E>,
+) -> (Field<F>, List<Failure<E>>) {
+  if not (0 <= index < @rows.size) { return (Field { value: none }, []) }
+  pick_from<F, E>(@values[index], @blank_text, @rows[index].failures, picker)
+}
+
+// Says whether a row has its value and its own failures from before, and then just the picker's.
+spec fn Rows.has_picked<T, E: Owned, F: Owned>(
+  self,
+  index: Int,
+  picker: Picker<F, E>,
+  before: Rows<T, E>,
+) -> Bool {
+  @rows.get(index) is some(row)
+    and before.rows.get(index) is some(was)
+    and identical(row.value, was.value)
+    and identical(row.failures, was.failures + before.picked<F>(index, picker).1)
+}
+
+// Each row's value, if it has passed so far. This lets the law in any_rows.stet see them.
+internal spec fn Rows.passing(self) -> List<T?> {
+  @rows.map(row => if row.has_passed() { row.value } else { none })
 }

@@ -38,6 +38,7 @@ pub fn Form.rule<E: Owned, A, B, T>(
   }
 
   claim result.distance == distance_past<E>(account(@failures)[(old @failures).size..])
+  claim not result.has_gap
 
   // The field that didn't pass may be another form's, so this one has to be kept from passing too.
   (some(a), some(b)) = (first.value, second.value)
@@ -75,6 +76,7 @@ pub fn Field.zip<T: Copy, U: Copy>(self, other: Field<U>) -> Field<(T, U)> {
     identical(some(a), @value) and identical(some(b), other.value)
   }
 
+  claim if result.has_passed() { result.has_gap == (@has_gap or other.has_gap) }
   claim result.has_passed() or result.distance == nearest_failure(self, other)
 
   (some(a), some(b)) = (@value, other.value)
