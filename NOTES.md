@@ -70,6 +70,7 @@
   never at a record that was only skipped in turn, and a rule's `at` doesn't move it.
 - What a key or a column finds wrong with a field is left out if the row already has a failure at that
   field, or matched no alternative. Otherwise it follows the row's own failures, before its repeats.
+  So checks of one field aren't independent: if two keys check it differently, the first to fail speaks.
 - A row that isn't a record may pass, as a null one does with `optional`. It has no key, and a rule
   across rows is then skipped.
 - A rule across rows is given none for an optional field that's left out, and is given the fields of

@@ -56,7 +56,8 @@ It prints:
     guests[1]: must be text
 
 [demo/sign_up](demo/sign_up/main.stet) checks a web service's forms, with messages and constructors
-of its own. [demo/samples](demo/samples/main.stet) vets a CSV file of laboratory samples.
+of its own. [demo/samples](demo/samples/main.stet) vets a CSV file of laboratory samples, and keeps
+its good rows.
 
 ## Validators
 The input is a `Value`: `:null`, `:bool`, `:int`, `:float`, `:text`, `:list` or `:record`. Build one
@@ -76,6 +77,7 @@ has to handle their failures itself.
 | `one_of(choices)` | Text that names one of the choices, such as `["mg", "g"]` or `Plan.all` |
 | `optional(v)` | Null as none, or what `v` accepts |
 | `list(v, min, max)` | A list of what `v` accepts |
+| `rows(v, min, max)` | The same, but starts a list that can have [keys and rules](#importing-a-batch) |
 | `dictionary(v, min, max)` | A record with any names, as a Map |
 | `either(a, b)` | What `a` accepts, or if `a` refuses it, what `b` does. Nest it for more |
 | `tagged(name, v)` | A record whose field `name` says what form it takes. `match` on the result's `tag`, and give its `input()` to that form |
@@ -146,6 +148,93 @@ If the field lies outside the value that's being validated, and there's nothing 
 get one `:skipped` failure, "a check couldn't run", at the record that holds the rule. A validator
 that catches an inner one's report sees a skip in the same form, and should fail with it again.
 
+## Importing a batch
+This import finds its bad fields and repeated ids, checks a total and keeps the good rows, in one run.
+
+```stet
+import forms/validate { Value }
+
+type Problem = too_heavy
+type Input = validate.Input<Problem>
+
+data Sample { id: Int, mass: F64, ph: F64? }
+
+fn check_mass(input: Input) -> F64 { input.float(min: 0) }
+
+fn check_sample(input: Input) -> Sample {
+  var form = input.record()
+  id = form.field("id", Input.parse_int)
+  mass = form.field("mass", check_mass)
+  ph = form.optional("ph", cell => cell.float(0, 14))
+
+  passed = form.finish()
+  Sample { id: passed.get(id), mass: passed.get(mass), ph: passed.get(ph) }
+}
+
+fn check_total(masses: List<F64>) {
+  if masses.sum() > 100 { fail Problem.too_heavy }
+}
+
+fn check_samples(input: Input) -> validate.Rows<Sample, Problem> {
+  var rows = input.rows(check_sample, max: 10_000)
+  rows.key(row => row.field("id", Input.parse_int), at: "id")
+  masses = rows.column(row => row.field("mass", check_mass))
+  rows.rule(masses, check_total)
+  rows
+}
+
+fn import_samples(source: Str) {
+  value = Value.from_json(source)
+  samples = validate.keep_good_rows(value, check_samples) catch report {
+    Console.print("nothing was imported:\n{report}")
+    return
+  }
+
+  for row in samples.accepted { Console.print("row {row.index} is sample {row.value.id}") }
+  for row in samples.refused { Console.print("{row.report}") }
+}
+
+fn main() {
+  import_samples(`[{"id": 7, "mass": 1, "ph": 15}, {"id": 8, "mass": 2}, {"id": "07", "mass": 3}]`)
+  import_samples(`[{"id": 1, "mass": 60}, {"id": 2, "mass": 60, "ph": -1}]`)
+}
+```
+It prints:
+
+    row 1 is sample 8
+    [0].ph: must be at most 14
+    [2].id: repeats [0]
+    nothing was imported:
+    [1].ph: must be at least 0
+    too_heavy
+
+For all of the rows or none, write `input => check_samples(input).finish()`. That's an ordinary
+validator, so it can go to `run`, or to a list at any depth.
+
+| On `Rows` | Does |
+|-|-|
+| `key(pick, at: name)` | Reports each row whose key an earlier row has, as `:repeats(first)`. Without `at`, it reports at the row |
+| `column(pick)` | Gathers a field of every row, in order. It has passed if that field did in each row |
+| `rule(column, test)` | Runs `test` on a column if it passed, and skips it otherwise. It reports at the list |
+| `rule_with(column, other, test)` | The same, with a field further out or a second column |
+| `finish()` | Fails with all that was found, or returns every row's value |
+
+A `pick` names a field and its check again, by `row.field(name, v)` or `row.optional(name, v)`. For
+several fields, zip them: `row => row.field("plate", Input.text).zip(row.field("well", Input.text))`.
+- That check runs again, so it shouldn't change anything. Its failure is reported only if the row has
+  none at that field yet, and didn't fail to match every alternative. If only some of a row's forms
+  have the field, name it with `optional`.
+- If the row's form has `blank_text: :leave_out`, give that to `rows` too.
+- A row has a key if those fields passed and none was left out, even if the row is refused.
+- A key can be any owned type that a Map's key can, such as Text, so it can't be a Str or a float. For
+  a float, have the check return `(number + 0.0).bits()`.
+- A column has the fields of refused and repeated rows too, and none for an optional one that's left
+  out.
+
+`keep_good_rows` gives each row as accepted or refused, in the input's order. It refuses the list
+whole, with the ordinary report, if it isn't a list or has the wrong size, or if a rule across rows
+failed or was skipped. So above, one bad mass refuses the whole batch, since its total isn't known.
+
 ## Failures
 `run` fails with an `Invalid<E>`, whose `failures` is never empty. Each has a `path` of `:field(name)`
 and `:index(n)` steps, counted from 0, and a `reason`. That's `:custom(e)` for your own error, or a
@@ -162,7 +251,8 @@ A failure of `one_of` is `:not_one_of(choices, more)`. It holds the first 20 cho
 there are, so its line may end as in `T19, T20, or 1980 more`.
 
 A form's failures come in the order that you wrote its fields and rules, and then any unknown fields.
-A list's or a dictionary's start with a wrong size, and then follow the input. If no alternative
+A list's or a dictionary's start with a wrong size, and then follow the input. A row's repeats follow
+its own failures, in the order of the keys, and rules across rows come last. If no alternative
 passes, that's one `:no_match` failure. It holds a report for each, with paths that go on from its own.
 
 ## Large or untrusted input
@@ -273,7 +363,24 @@ fields further out ([any_form.stet](any_form.stet), [any_order.stet](any_order.s
 - `a.zip(b)` has passed exactly if both have, and holds their values. `passed.get` gives a value
   exactly if that field passed, whichever form it's from.
 
-No call on an input, a form or a field panics, unless the code that you give it does
+A list with keys and rules, one call at a time:
+- `rows` checks the size and every row. `row.field` and `row.optional` pass exactly when a form's
+  would, with the same value, and a row never passes with one of them that didn't.
+- `key` gives one repeat to just those rows whose key an earlier row has, after their earlier repeats.
+  It holds the first such row's index. A field that failed or was left out makes no key. A key or a
+  column changes no row's value, and removes none of its failures.
+- A column has passed exactly if its field did in every row, and holds their values in order. A rule
+  is run if what it needs has passed, and otherwise never, and the list is then skipped.
+- `finish` passes exactly when the size is right, every row passed and repeats nothing, and every rule
+  ran and passed. Skips aside, it reports a wrong size, each row's failures and then its repeats, and
+  then the rules' failures.
+- Keeping the good rows of a list refuses it whole exactly when its size or a rule is at fault.
+  Otherwise it accepts just the rows that passed and repeat nothing, and refuses just the others, in
+  order. Either way, skips aside, it has the same failures as `finish`, in the same order.
+- From `keep_good_rows` down, for a list with one key ([any_rows.stet](any_rows.stet)): as many rows
+  come out as went in, and each accepted row passed its check and has no earlier row's id.
+
+No call on an input, a form, a list of rows or a field panics, unless the code that you give it does
 ([proved.stet](proved.stet)). That's proved of each call for any inner validators, and from `run`
 down for one nested validator, a batch whose rows need a field further out.
 
@@ -285,10 +392,11 @@ field of the same form.
 
 **Only tested:** reordering at several levels at once, inside `both`, or with what those laws leave
 out; that a rule or a validator is called only once, and a blank field's validator not at all; which
-characters are blank; which record a skip is reported at; reading JSON; printing; and what a report
+characters are blank; which record or list a skip is reported at; telling whether a row has already
+reported a field that's named again; reading JSON; printing; and what a report
 costs. tests/model.tests compares generated, nested validators with a plain model, and runs them in
-reverse and random orders. test/misuse.sh shows that a form which isn't finished doesn't compile, and
-test/readme.sh runs the two whole programs on this page.
+reverse and random orders. test/misuse.sh shows that a form or a list of rows which isn't finished
+doesn't compile, and test/readme.sh runs the three whole programs on this page.
 
 **Checked at run time:** a validator that calls itself uses stack for each level of its input, and
 so do `Value.from_json` and printing a nested `:no_match`. So limit the depth of any Value that you
