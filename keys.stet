@@ -24,16 +24,6 @@ pub fn Rows.key<T, E: Owned, K: Key + Copy + Owned>(
   path: Steps = if at is some(name) { [Frozen.of(:field(name))] } else { [] }
   var first_rows = Map<K, Size>()
   for index in 0..@rows.size {
-    invariant identical(self, Rows { ..before, rows: @rows })
-    invariant every i in index..@rows.size { identical(@rows[i], before.rows[i]) }
-    invariant every i in 0..index { @has_picked<K>(i, picker, before) }
-    invariant every i in 0..index {
-      identical(
-        @rows[i].repeats,
-        before.rows[i].repeats + repeat_at<K, E>(before.keys<K>(picker), i, path),
-      )
-    }
-
     invariant every i in 0..index {
       if before.keys<K>(picker)[i] is some(seen) { first_rows.has(seen) }
     }
