@@ -370,7 +370,7 @@ A list with keys and rules, one call at a time:
   It holds the first such row's index. A field that failed or was left out makes no key. A key or a
   column changes no row's value, and removes none of its failures.
 - A column has passed exactly if its field did in every row, and holds their values in order. A rule
-  is run if what it needs has passed, and otherwise never, and the list is then skipped.
+  is run if what it needs has passed. Otherwise it's never run, and the list doesn't pass.
 - `finish` passes exactly when the size is right, every row passed and repeats nothing, and every rule
   ran and passed. Skips aside, it reports a wrong size, each row's failures and then its repeats, and
   then the rules' failures.
