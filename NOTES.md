@@ -1,10 +1,8 @@
 # Notes
 
 ## Open questions
-- A field is named again for a key or a rule across rows. What if its check fails there, but the row's
-  validator found nothing wrong with that field, as when the name is misspelled or the checks differ?
-  For now the failure is reported and the row is refused, by rule 1. Ignoring it would let repeats in
-  without a word. So a field that only some of a row's forms have is named as optional.
+- Does a record "already have" a blank field, if its form counts blank text as left out? For now it
+  doesn't, by rule 14, so `{"ph": "", "pH": 7}` gets the suggestion `ph`, just as `{"pH": 7}` does.
 
 ## Rules that must always hold
 1. I get a value back only when every check has passed, and I always get one then. When I keep the
@@ -41,9 +39,20 @@
     refused, never both, and it's accepted exactly when all its checks passed and it repeats no key.
 20. Skips aside, keeping the good rows reports the same failures as the ordinary way, in the same
     order.
+21. An unknown field gets a suggestion exactly when some name fits, and the suggestion is such a name.
+    A name fits if this same form asked for it, the record doesn't have it, and it's near: ignoring
+    the case of ASCII letters, the two are equal or one edit apart. An edit adds, drops or replaces one
+    code point, or swaps two that are side by side. A record has a field that's null or was refused.
+22. A suggestion is only advice. It changes no value, nor which failures there are, nor their paths or
+    order.
 
 ## Other rules
 - Unknown fields are ignored unless the form refuses them.
+- If several names fit an unknown field, one that differs only in case is suggested before one that
+  needs an edit, and then the first in byte order. By rule 6, the order of the checks can't decide.
+- A tag is never suggested unless the form asks for it too.
+- A suggested name is printed whole, however long. Quotes, backslashes and control characters in it are
+  escaped, as in a path.
 - Null counts as left out only for an optional field. For a required one, it goes to the field's
   validator like any other value.
 - After an alternative that lacks only a skipped rule, later ones aren't tried.
@@ -68,6 +77,8 @@
 - If several records need a failed field outside the value, "a check couldn't run" is reported at
   one of them: the first by path, with names in byte order, whatever order the checks are in. It's
   never at a record that was only skipped in turn, and a rule's `at` doesn't move it.
+- If the check named for a key or for a rule across rows fails on a field that the row's own validator
+  didn't fault, that's reported once and the row is refused.
 - What a key or a column finds wrong with a field is left out if the row already has a failure at that
   field, or matched no alternative. Otherwise it follows the row's own failures, before its repeats.
   So checks of one field aren't independent: if two keys check it differently, the first to fail speaks.
