@@ -320,7 +320,7 @@ pub spec fn unknown(
   last = entries.last() else return []
   is_refused = unknown_fields == :refuse and not is_asked_for(last.key, input, checks, order)
   unknown(entries[..entries.size - 1], input, unknown_fields, checks, order)
-    + if is_refused { [([Frozen.of(:field(last.key))], :unknown_field)] } else { [] }
+    + if is_refused { [([Frozen.of(:field(last.key))], :unknown_field(none))] } else { [] }
 }
 
 proof fn refuses_the_unknown(

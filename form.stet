@@ -15,6 +15,8 @@ pub unique type Form<E: Owned> {
   blank_text: BlankText,
   // The tags, and the names that were asked for. They're only kept if the others are to be refused.
   known: Set<Text>,
+  // The names that were asked for and left out, to suggest. They too are only kept in that case.
+  lacking: List<Text> = [],
   // These include every skipped check, until `finish` leaves out those that needn't be reported.
   failures: List<Failure<E>>,
 } must finish
@@ -79,8 +81,11 @@ pub fn Form.field<E: Owned, T>(edit self, name: Str, validator: Validator<T, E>)
   claim @has_asked_for(name, old self)
 
   @mark_known(name)
-  value = find_field(@fields, name, @blank_text)
-    else return @reject<T>(Invalid<E>.new(:missing).under(:field(name)))
+  value = find_field(@fields, name, @blank_text) else {
+    @mark_lacking(name)
+    return @reject<T>(Invalid<E>.new(:missing).under(:field(name)))
+  }
+
   made = run<T, E>(value, validator) catch report { return @reject<T>(report.under(:field(name))) }
   Field { value: some(made) }
 }
@@ -118,6 +123,7 @@ pub fn Form.optional<E: Owned, T>(edit self, name: Str, validator: Validator<T, 
 
   if find_field(@fields, name, @blank_text) is none {
     if @blank_text == :leave_out { @mark_known(name) }  // It may be there, but blank.
+    @mark_lacking(name)
     return Field { value: some(none) }
   }
 
@@ -137,6 +143,10 @@ fn find_field(fields: Map<Text, Value>, name: Str, blank_text: BlankText) -> rea
 
 fn Form.mark_known(edit self, name: Str) {
   if @unknown_fields == :refuse { @known.add(name) }
+}
+
+fn Form.mark_lacking(edit self, name: Str) {
+  if @unknown_fields == :refuse { @lacking.push(name) }
 }
 
 fn Form.reject<E: Owned, T>(edit self, take report: Invalid<E>) -> Field<T> {
@@ -173,7 +183,7 @@ pub fn Form.finish(take self) -> Passed<E> fails Invalid<E> {
   }
 
   spec form = self
-  Form { fields, unknown_fields, known, failures: found, .. } = take self
+  Form { fields, unknown_fields, known, lacking, failures: found, .. } = take self
   var failures = found
   if unknown_fields == :refuse {
     for name, _ in fields {
@@ -184,7 +194,8 @@ pub fn Form.finish(take self) -> Passed<E> fails Invalid<E> {
       )
 
       if not known.has(name) {
-        failures.push(Failure { path: [Frozen.of(:field(name))], reason: :unknown_field })
+        reason = Reason<E>.unknown_field(near.nearest(name, lacking))
+        failures.push(Failure { path: [Frozen.of(:field(name))], reason })
       }
     }
   }
@@ -257,8 +268,9 @@ internal spec fn Form.unknown_among(self, entries: [MapEntry<Text, Value>]) -> A
   claim result.is_empty() == every entry in entries { not @would_refuse(entry.key) }
 
   last = entries.last() else return []
+  reason = Reason<E>.unknown_field(near.nearest(last.key, @lacking))
   @unknown_among(entries[..entries.size - 1])
-    + if @would_refuse(last.key) { [([Frozen.of(:field(last.key))], :unknown_field)] } else { [] }
+    + if @would_refuse(last.key) { [([Frozen.of(:field(last.key))], reason)] } else { [] }
 }
 
 // These let the laws in any_form.stet and any_order.stet see what users can't.

@@ -1,5 +1,23 @@
 // Finds the name that a misspelled one was meant to be.
 
+// Returns the best of the candidates that are near a name, if any are.
+pub fn nearest(name: Str, candidates: [Text]) -> Text? {
+  var best: Text? = none
+  for candidate in candidates {
+    if not is_near(name, candidate) { continue }
+    if best is some(rival) and not is_better(candidate, rival, name) { continue }
+    best = candidate
+  }
+
+  best
+}
+
+// A name that needs no edit wins. Ties go by byte order, and not by which came first, so that
+// reordering a form's checks doesn't change what's suggested.
+fn is_better(one: Str, other: Str, name: Str) -> Bool {
+  (not is_same(one.chars, name.chars), one) < (not is_same(other.chars, name.chars), other)
+}
+
 // Says whether two names are equal or one edit apart, ignoring the case of ASCII letters. This
 // allocates nothing and stops at the end of the shorter, since either may be huge.
 pub fn is_near(one: Str, other: Str) -> Bool {

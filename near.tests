@@ -13,6 +13,14 @@ test "an edit is of a code point, and only ASCII letters have a case" {
   expect not is_near("e\u{301}", "é")
 }
 
+test "of several near names, one that needs no edit wins, and then the first in byte order" {
+  names: List<Text> = ["pi", "ph", "ah", "zone"]
+  candidates = if each(false, true) { names.reversed() } else { names }
+  expect nearest("pH", candidates) == "ph"
+  expect nearest("h", candidates) == "ah"
+  expect nearest("id", candidates) is none
+}
+
 // Every name of up to this many characters. The last two letters start with the same byte.
 fn all_names(max_size: Size) -> List<Text> {
   var names: List<Text> = [""]

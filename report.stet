@@ -18,7 +18,8 @@ pub type Step = field(Text) | index(Size)
 pub type Reason<E: Owned> =
   | custom(E)
   | missing
-  | unknown_field
+  // A near name that the form asked for and the record lacks, if there is one.
+  | unknown_field(suggestion: Text?)
   | expected(Kind)
   | too_small(min: Int)
   | too_large(max: Int)
@@ -156,7 +157,8 @@ Reason<E: Owned + Shown> is Shown {
     match self {
       :custom(problem) => "{problem}"
       :missing => "is required"
-      :unknown_field => "isn't a known field"
+      :unknown_field(none) => "isn't a known field"
+      :unknown_field(some(name)) => "isn't a known field (did you mean {quoted(name)}?)"
       :expected(kind) => "must be {kind.description}"
       :too_small(min) => "must be at least {min}"
       :too_large(max) => "must be at most {max}"

@@ -45,6 +45,7 @@ test "that holds for each unsafe character, wherever a failure has text" {
     named = Invalid<Problem>.new(:missing).under(:field("a{char}"))
     chosen = Invalid<Problem>.new(:not_one_of(["a{char}"], 1))
     expect is_one_safe_line(named) and is_one_safe_line(chosen)
+    expect is_one_safe_line(Invalid<Problem>.new(:unknown_field("a{char}")))
     expect is_one_safe_line(Invalid<Problem>.new(:no_match([named, chosen])))
   }
 }

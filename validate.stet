@@ -13,6 +13,7 @@ part rows, row, keys, columns, good_rows
 
 import error
 import json
+import ./near
 
 // The value that a validator is given. Its methods are the stock checks, and the calls that compose
 // validators. It carries E so that none of those calls needs a type argument.

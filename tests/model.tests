@@ -389,11 +389,26 @@ fn model_record(
     if is_strict
         and not tags.any(tag => tag.name == name)
         and not checks.any(check => check is :member(member) and member.name.name == name) {
-      _ = refused(path + [:field(name)], :unknown_field, edit found)
+      suggestion = model_suggestion(name, checks, filled)
+      _ = refused(path + [:field(name)], :unknown_field(suggestion), edit found)
     }
   }
 
   :list(own.filter_map(field => field.outcome.map(value => value else Value.null)))
+}
+
+// A form's names are single letters, so one edit makes one of them from any name that's no longer,
+// or from two characters that include it.
+fn model_suggestion(unknown: Str, checks: [Check], filled: Map<Text, Value>) -> Text? {
+  lower = unknown.lower_ascii()
+  fitting = Name.all.filter(name => {
+    checks.any(check => check is :member(member) and member.name == name)
+      and not filled.has(name.name)
+      and lower.char_count() <= if lower.contains(name.name) { 2 } else { 1 }
+  })
+
+  if fitting.any(name => name.name == lower) { return lower }
+  copy (try fitting.first()).name
 }
 
 // The checks see the record as if its blanks had been left out.
@@ -576,7 +591,8 @@ fn input_for(shape: Shape, edit rng: random.Rng) -> Value {
     :record(checks, _, _) => {
       var fields = Map<Text, Value>()
       if rng.below(4) == 0 {
-        fields["extra"] = if rng.below(2) == 0 { :null } else { :text("") }
+        unknown = ["extra", "B", "é", "cA", "bx"][rng.below(5)]
+        fields[unknown] = if rng.below(2) == 0 { :null } else { :text("") }
       }
 
       if rng.below(8) == 0 { fields["kind"] = :int(0) }

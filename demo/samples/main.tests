@@ -26,5 +26,5 @@ test "every fault in the example file is found in one run" {
 
 test "a misspelled column is refused" {
   expect complaints("id,material,gross_grams,tare_grams,pH\nS-1,soil,2,1,7\n")
-    == ["[0].pH: isn't a known field"]
+    == [`[0].pH: isn't a known field (did you mean "ph"?)`]
 }
