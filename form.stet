@@ -11,15 +11,18 @@ part of validate
 // that could return or fail partway, and so lose failures, doesn't compile.
 pub unique type Form<E: Owned> {
   fields: read Map<Text, Value>,
-  unknown_fields: UnknownFields,
   blank_text: BlankText,
-  // The tags, and the names that were asked for. They're only kept if the others are to be refused.
-  known: Set<Text>,
-  // The names that were asked for and left out, to suggest. They too are only kept in that case.
-  lacking: List<Text> = [],
+  // Which fields no tag or check has asked for yet, by their positions, and how many those are.
+  // They're only tracked if they're to be refused.
+  is_unknown: List<Bool> = [],
+  unknown_count: Int = 0,
+  // The names that were asked for and left out, for as long as a field may need a suggestion.
+  lacking: Names = Names(),
   // These include every skipped check, until `finish` leaves out those that needn't be reported.
   failures: List<Failure<E>>,
 } must finish
+  claim @unknown_count == @is_unknown.count(flag => flag)
+  claim @is_unknown.is_empty() or @is_unknown.size == @fields.size
 
 pub type UnknownFields = ignore | refuse
 
@@ -59,12 +62,14 @@ pub fn Input.record(
   claim if fails report { report.says_only(:expected(:record)) }
 
   :record(fields) = @value else fail Invalid<E>.new(:expected(:record))
-  var known = Set<Text>()
-  if unknown_fields == :refuse {
-    for name in @tags { known.add(name) }
+  is_unknown = if unknown_fields == :refuse {
+    fields.map((name, _) => not @tags.has(name))
+  } else {
+    []
   }
 
-  Form { fields, unknown_fields, blank_text, known, failures: [] }
+  unknown_count = is_unknown.count(flag => flag)
+  Form { fields, blank_text, is_unknown, unknown_count, failures: [] }
 }
 
 // Checks a field that has to be there.
@@ -142,11 +147,14 @@ fn find_field(fields: Map<Text, Value>, name: Str, blank_text: BlankText) -> rea
 }
 
 fn Form.mark_known(edit self, name: Str) {
-  if @unknown_fields == :refuse { @known.add(name) }
+  if @unknown_count > 0 and @fields.position(name) is some(at) and @is_unknown[at] {
+    @is_unknown[at] = false
+    @unknown_count -= 1
+  }
 }
 
 fn Form.mark_lacking(edit self, name: Str) {
-  if @unknown_fields == :refuse { @lacking.push(name) }
+  if @unknown_count > 0 { @lacking.push(name) }
 }
 
 fn Form.reject<E: Owned, T>(edit self, take report: Invalid<E>) -> Field<T> {
@@ -164,9 +172,7 @@ fn Form.reject<E: Owned, T>(edit self, take report: Invalid<E>) -> Field<T> {
 // Fails with all of the form's failures, if it has any, or else if a check was skipped. Unknown
 // fields come last, since only now is it certain that no check will ask for them.
 pub fn Form.finish(take self) -> Passed<E> fails Invalid<E> {
-  claim succeeds
-    == (@failures.is_empty()
-      and (@unknown_fields == :ignore or every name, _ in @fields { @known.has(name) }))
+  claim succeeds == (@failures.is_empty() and every name, _ in @fields { not @would_refuse(name) })
   claim if fails report {
     identical(report.failures.first_items(real_failures(@failures).size), real_failures(@failures))
   }
@@ -183,18 +189,19 @@ pub fn Form.finish(take self) -> Passed<E> fails Invalid<E> {
   }
 
   spec form = self
-  Form { fields, unknown_fields, known, lacking, failures: found, .. } = take self
+  Form { fields, is_unknown, unknown_count, lacking, failures: found, .. } = take self
   var failures = found
-  if unknown_fields == :refuse {
-    for name, _ in fields {
+  if unknown_count > 0 {
+    candidates = lacking.list()
+    for at in 0..fields.size {
       invariant identical(
         account(failures),
-        account(form.failures)
-          + form.unknown_among(fields.entry_list()[..fields.size - _rest.size()]),
+        account(form.failures) + form.unknown_among(fields.entry_list()[..at]),
       )
 
-      if not known.has(name) {
-        reason = Reason<E>.unknown_field(near.nearest(name, lacking))
+      if is_unknown[at] {
+        name = fields.key_at(at)
+        reason = Reason<E>.unknown_field(near.nearest(name, candidates))
         failures.push(Failure { path: [Frozen.of(:field(name))], reason })
       }
     }
@@ -249,7 +256,7 @@ internal spec fn distance_past<E: Owned>(found: Account<E>) -> Int {
 
 // Says whether `finish` would report this field as unknown.
 internal spec fn Form.would_refuse(self, name: Str) -> Bool {
-  @unknown_fields == :refuse and not @known.has(name)
+  @fields.position(name) is some(at) and @is_unknown.get(at) == true
 }
 
 // Says whether this is the same form as before, failures aside, but with one more name that it
@@ -268,7 +275,7 @@ internal spec fn Form.unknown_among(self, entries: [MapEntry<Text, Value>]) -> A
   claim result.is_empty() == every entry in entries { not @would_refuse(entry.key) }
 
   last = entries.last() else return []
-  reason = Reason<E>.unknown_field(near.nearest(last.key, @lacking))
+  reason = Reason<E>.unknown_field(near.nearest(last.key, @lacking.list()))
   @unknown_among(entries[..entries.size - 1])
     + if @would_refuse(last.key) { [([Frozen.of(:field(last.key))], reason)] } else { [] }
 }

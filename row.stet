@@ -61,7 +61,7 @@ pub fn Row.optional<E: Owned, T>(edit self, name: Str, validator: Validator<T, E
 }
 
 fn lenient_form<E: Owned>(fields: Map<Text, Value>, blank_text: BlankText) -> Form<E> {
-  Form { fields, unknown_fields: :ignore, blank_text, known: Set(), failures: [] }
+  Form { fields, blank_text, failures: [] }
 }
 
 fn Form.into_failures(take self) -> List<Failure<E>> {

@@ -13,6 +13,7 @@ part rows, row, keys, columns, good_rows
 
 import error
 import json
+import ./names { Names }
 import ./near
 
 // The value that a validator is given. Its methods are the stock checks, and the calls that compose

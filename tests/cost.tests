@@ -127,3 +127,20 @@ test "more choices than 20 cost a failure only the digits that count them" (more
   _ = cost_of_choices(21)  // The first run allocates more, as above.
   expect cost_of_choices(20 + more) == cost_of_choices(20 + least_with_those_digits)
 }
+
+// The record's one field is asked for last, so until then any other name might be suggested for it.
+fn cost_of_good_record(left_out: Size) -> Int {
+  names = List.filled_by(left_out, index => "optional_{index}")
+  value = record_of("id", :int(1))
+  sim.bytes_allocated(() => validate.run(value, (input: Input<Problem>) => {
+    var form = input.record(unknown_fields: :refuse)
+    for name in names { _ = form.optional(name, Input.int) }
+    _ = form.field("id", Input.int)
+    _ = form.finish()
+  }))
+}
+
+test "a good record doesn't allocate for each field that it leaves out" {
+  _ = cost_of_good_record(1)  // The first run allocates more, as above.
+  expect cost_of_good_record(30) == cost_of_good_record(1)
+}
