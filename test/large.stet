@@ -101,6 +101,27 @@ fn confirm_large_key() {
   confirm(found.size == 2 * row_count, "a key with many failures")
 }
 
+// Returns the suggestion for each of a record's fields, from a form that asks for other names.
+fn suggestions(given: [Text], asked: [Text]) -> List<Text> {
+  found = failures(:record(Map.of(given, name => (copy name, Value.null))), input => {
+    var form = input.record(unknown_fields: :refuse)
+    for name in asked { _ = form.optional(name, Input.int) }
+    _ = form.finish()
+  })
+
+  found.filter_map(failure => if failure.reason is :unknown_field(name) { copy name } else { none })
+}
+
+fn confirm_suggestions() {
+  // A table of edit distances between these two would have a trillion cells.
+  long = "t".repeat(1_000_000)
+  confirm(suggestions(["{long}ba"], ["{long}ab"]) == ["{long}ab"], "two long names")
+
+  given = List.filled_by(field_count, n => "f{n}_{n}")
+  asked = List.filled_by(100, n => "g{n}_{n}")
+  confirm(suggestions(given, asked) == asked, "many unknown fields")
+}
+
 fn main() {
   good = Value.list(List.filled_by(row_count, row => record(row, row + 1)))
   confirm(validate.run(good, spans).sum() == row_count, "good rows")
@@ -124,4 +145,5 @@ fn main() {
   confirm_wrong_codes()
   confirm_keys_and_totals()
   confirm_large_key()
+  confirm_suggestions()
 }

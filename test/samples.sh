@@ -1,5 +1,6 @@
 #!/bin/sh
-# Runs the laboratory example on its own file, on one with no bad row, and on a million rows.
+# Runs the laboratory example on its own file, on one with no bad row, on a million rows, and on
+# half a million with a misspelled column.
 set -eu
 
 folder="tmp/samples_$$"
@@ -38,4 +39,15 @@ tail -n +500000 "$folder/printed" > "$folder/last"
 diff - "$folder/last" <<END
 [999999].id: repeats [499999]
 500,000 samples ready to import, 500,000 refused
+END
+
+awk 'BEGIN {
+  print "id,material,gross_grams,tare_grams,pH"
+  for (row = 0; row < 500000; row++) print "S-" row ",soil,12.5,2.5,6.8"
+}' > "$folder/misspelled.csv"
+vet "$folder/misspelled.csv" 1
+tail -n +500000 "$folder/printed" > "$folder/last"
+diff - "$folder/last" <<END
+[499999].pH: isn't a known field (did you mean "ph"?)
+0 samples ready to import, 500,000 refused
 END
