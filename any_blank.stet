@@ -59,7 +59,9 @@ pub proof fn a_blank_is_as_if_left_out(
     }
 
     same_findings(one, other, name, checks, order, validators, tests)
-    same_unknown(one.entry_list(), blank, absent, name, unknown_fields, checks, order)
+    same_lacking(one, other, name, checks, order)
+    candidates = any_form.lacking(one, :leave_out, checks, order)
+    same_unknown(one.entry_list(), blank, absent, name, unknown_fields, checks, order, candidates)
   }
 }
 
@@ -115,6 +117,16 @@ proof fn same_findings(
   }
 }
 
+proof fn same_lacking(one: Given, other: Given, name: Text, checks: [Check], order: [Size]) {
+  require differ_by_blank(one, other, name)
+  claim any_form.lacking(one, :leave_out, checks, order)
+    == any_form.lacking(other, :leave_out, checks, order)
+
+  if not order.is_empty() {
+    same_lacking(one, other, name, checks, order[..order.size - 1])
+  }
+}
+
 proof fn same_unknown(
   entries: [MapEntry<Text, Value>],
   blank: Input<Problem>,
@@ -123,15 +135,33 @@ proof fn same_unknown(
   unknown_fields: UnknownFields,
   checks: [Check],
   order: [Size],
+  candidates: [Text],
 ) {
+  require every candidate in candidates { candidate.size <= Size.max_items() }
   require any_form.is_asked_for(name, blank, checks, order)
   require every tag: Text { blank.has_tag(tag) == absent.has_tag(tag) }
   claim identical(
-    unknown(entries, blank, unknown_fields, checks, order),
-    unknown(entries.filter(entry => entry.key != name), absent, unknown_fields, checks, order),
+    unknown(entries, blank, unknown_fields, checks, order, candidates),
+    unknown(
+      entries.filter(entry => entry.key != name),
+      absent,
+      unknown_fields,
+      checks,
+      order,
+      candidates,
+    ),
   )
 
   if not entries.is_empty() {
-    same_unknown(entries[..entries.size - 1], blank, absent, name, unknown_fields, checks, order)
+    same_unknown(
+      entries[..entries.size - 1],
+      blank,
+      absent,
+      name,
+      unknown_fields,
+      checks,
+      order,
+      candidates,
+    )
   }
 }

@@ -1,5 +1,6 @@
 // A form of any number of fields and rules, made in any order, and what it should come to. This
 // file is only here for its proofs, and the package's users can't import it.
+import ./near
 import ./validate { Account, BlankText, Field, Form, Input, Invalid, Step, UnknownFields, Value }
 import ./validate { account, is_left_out, without_skips }
 
@@ -59,12 +60,28 @@ pub fn check_form(
     identical(
       without_skips<Problem>(account<Problem>(report.failures)),
       without_skips<Problem>(found_by(given, blank_text, checks, order, validators, tests))
-        + unknown(given.entry_list(), input, unknown_fields, checks, order),
+        + unknown(
+          given.entry_list(),
+          input,
+          unknown_fields,
+          checks,
+          order,
+          lacking(given, blank_text, checks, order),
+        ),
     )
   }
 
   (form, fields) = make_checks(input, unknown_fields, blank_text, checks, order, validators, tests)
-  proof refuses_the_unknown(form, form.given().entry_list(), input, unknown_fields, checks, order)
+  spec candidates = lacking(form.given(), blank_text, checks, order)
+  proof refuses_the_unknown(
+    form,
+    form.given().entry_list(),
+    input,
+    unknown_fields,
+    checks,
+    order,
+    candidates,
+  )
   _ = form.finish()
   fields
 }
@@ -90,7 +107,10 @@ pub fn make_checks(
       )
       and (every name, _ in given {
         result.0.would_refuse(name)
-          == (unknown_fields == :refuse and not is_asked_for(name, input, checks, order))
+            == (unknown_fields == :refuse and not is_asked_for(name, input, checks, order))
+          and if result.0.would_refuse(name) {
+            result.0.candidates() == lacking(given, blank_text, checks, order)
+          }
       })
       and every number in order {
         result.1.get(number) is some(field)
@@ -109,6 +129,12 @@ pub fn make_checks(
     invariant every name, _ in given {
       form.would_refuse(name)
         == (unknown_fields == :refuse and not is_asked_for(name, input, checks, order[..turn]))
+    }
+
+    invariant every name, _ in given {
+      if form.would_refuse(name) {
+        form.candidates() == lacking(given, blank_text, checks, order[..turn])
+      }
     }
 
     invariant every earlier in order[..turn] {
@@ -153,6 +179,12 @@ fn make_check(
   claim every name, _ in given {
     form.would_refuse(name)
       == ((old form).would_refuse(name) and not asks_for(checks[number], name))
+  }
+
+  claim every name, _ in given {
+    if form.would_refuse(name) {
+      form.candidates() == (old form).candidates() + lacked_by(checks[number], given, blank_text)
+    }
   }
 
   match checks[number] {
@@ -309,6 +341,71 @@ pub spec fn is_asked_for(name: Str, input: Input<Problem>, checks: [Check], orde
     or any number in order { checks.get(number) is some(check) and asks_for(check, name) }
 }
 
+// The names that a form may suggest: those that it asks for, and that are left out.
+pub spec fn lacking(given: Given, blank_text: BlankText, checks: [Check], order: [Size]) -> [Text] {
+  claim every name in result { name.size <= Size.max_items() }
+
+  last = order.last() else return []
+  lacking(given, blank_text, checks, order[..order.size - 1])
+    + if checks.get(last) is some(check) { lacked_by(check, given, blank_text) } else { [] }
+}
+
+spec fn lacked_by(check: Check, given: Given, blank_text: BlankText) -> [Text] {
+  if check is :field(name) | :optional(name) and is_left_out(given, name, blank_text) {
+    [name]
+  } else {
+    []
+  }
+}
+
+// Says whether one of the form's own checks asks for a name that the record doesn't have.
+pub spec fn is_wanted(
+  name: Str,
+  given: Given,
+  blank_text: BlankText,
+  checks: [Check],
+  order: [Size],
+) -> Bool {
+  is_left_out(given, name, blank_text)
+    and any number in order { checks.get(number) is some(check) and asks_for(check, name) }
+}
+
+pub proof fn lacks_what_is_wanted(
+  name: Text,
+  given: Given,
+  blank_text: BlankText,
+  checks: [Check],
+  order: [Size],
+) {
+  claim lacking(given, blank_text, checks, order).has(name)
+    == is_wanted(name, given, blank_text, checks, order)
+
+  if not order.is_empty() {
+    lacks_what_is_wanted(name, given, blank_text, checks, order[..order.size - 1])
+  }
+}
+
+// The suggestion that `check_form` reports for an unknown field is a name that fits, if any does.
+pub proof fn suggests_what_fits(
+  field: Text,
+  given: Given,
+  blank_text: BlankText,
+  checks: [Check],
+  order: [Size],
+  name: Text,
+) {
+  claim match near.suggestion(field, lacking(given, blank_text, checks, order)) {
+    some(chosen) =>
+      is_wanted(chosen, given, blank_text, checks, order) and near.are_near(field, chosen)
+    none => not (is_wanted(name, given, blank_text, checks, order) and near.are_near(field, name))
+  }
+
+  lacks_what_is_wanted(name, given, blank_text, checks, order)
+  if near.suggestion(field, lacking(given, blank_text, checks, order)) is some(chosen) {
+    lacks_what_is_wanted(chosen, given, blank_text, checks, order)
+  }
+}
+
 // A failure for each field that nothing asks for, in the input's order, if those are refused.
 pub spec fn unknown(
   entries: [MapEntry<Text, Value>],
@@ -316,11 +413,16 @@ pub spec fn unknown(
   unknown_fields: UnknownFields,
   checks: [Check],
   order: [Size],
+  candidates: [Text],
 ) -> Account<Problem> {
+  // A proof's text can be longer than a failure can hold.
+  require every candidate in candidates { candidate.size <= Size.max_items() }
+
   last = entries.last() else return []
   is_refused = unknown_fields == :refuse and not is_asked_for(last.key, input, checks, order)
-  unknown(entries[..entries.size - 1], input, unknown_fields, checks, order)
-    + if is_refused { [([Frozen.of(:field(last.key))], :unknown_field(none))] } else { [] }
+  reason = validate.Reason<Problem>.unknown_field(near.suggestion(last.key, candidates))
+  unknown(entries[..entries.size - 1], input, unknown_fields, checks, order, candidates)
+    + if is_refused { [([Frozen.of(:field(last.key))], reason)] } else { [] }
 }
 
 proof fn refuses_the_unknown(
@@ -330,14 +432,17 @@ proof fn refuses_the_unknown(
   unknown_fields: UnknownFields,
   checks: [Check],
   order: [Size],
+  candidates: [Text],
 ) {
+  require every candidate in candidates { candidate.size <= Size.max_items() }
   require every entry in entries {
     form.would_refuse(entry.key)
-      == (unknown_fields == :refuse and not is_asked_for(entry.key, input, checks, order))
+        == (unknown_fields == :refuse and not is_asked_for(entry.key, input, checks, order))
+      and if form.would_refuse(entry.key) { form.candidates() == candidates }
   }
 
   claim identical(
     form.unknown_among(entries),
-    unknown(entries, input, unknown_fields, checks, order),
+    unknown(entries, input, unknown_fields, checks, order, candidates),
   )
 }

@@ -1,6 +1,7 @@
 // The law that reordering a form's checks changes only the order of its failures. This file is only
 // here for its proofs, and the package's users can't import it.
 import ./any_form { Check, Problem, Tests, Validators, check_form, found_by, make_checks, outcome }
+import ./near
 import ./validate { Account, BlankText, Failure, Form, Input, Invalid, UnknownFields, Value }
 import ./validate { account, real_failures, without_skips }
 
@@ -60,8 +61,44 @@ pub proof fn order_changes_nothing_else(
       tests,
     )
     prove every name, _ in given { first.would_refuse(name) == second.would_refuse(name) }
+    prove every name, _ in given { refuse_alike(first, second, name) } by {
+      same_suggestion(name, given, blank_text, checks, one, other)
+    }
+
     finishes_agree(first, second, a, b)
   }
+}
+
+// Says whether two forms both know a field, or both refuse it with the same suggestion.
+spec fn refuse_alike(first: Form<Problem>, second: Form<Problem>, name: Str) -> Bool {
+  first.would_refuse(name) == second.would_refuse(name)
+    and if first.would_refuse(name) {
+      near.suggestion(name, first.candidates()) == near.suggestion(name, second.candidates())
+    }
+}
+
+proof fn same_suggestion(
+  field: Text,
+  given: Map<Text, Value>,
+  blank_text: BlankText,
+  checks: [Check],
+  one: [Size],
+  other: [Size],
+) {
+  spec a = any_form.lacking(given, blank_text, checks, one)
+  spec b = any_form.lacking(given, blank_text, checks, other)
+
+  require is_permutation(one, other)
+
+  claim near.suggestion(field, a) == near.suggestion(field, b)
+
+  permutation_has_same_items(one, other)
+  prove every name: Text { a.has(name) == b.has(name) } by {
+    any_form.lacks_what_is_wanted(name, given, blank_text, checks, one)
+    any_form.lacks_what_is_wanted(name, given, blank_text, checks, other)
+  }
+
+  near.same_suggestion(field, a, b)
 }
 
 // What `finish` claims of its report.
@@ -83,7 +120,7 @@ proof fn finishes_agree(
   b: Invalid<Problem>,
 ) {
   require identical(first.given(), second.given()), is_permutation(first.found(), second.found())
-  require every name, _ in first.given() { first.would_refuse(name) == second.would_refuse(name) }
+  require every name, _ in first.given() { refuse_alike(first, second, name) }
   require is_finished_with(first, a), is_finished_with(second, b)
   claim is_permutation(a.failures, b.failures)
 
@@ -130,10 +167,7 @@ proof fn same_unknown(
   second: Form<Problem>,
   entries: [MapEntry<Text, Value>],
 ) {
-  require every entry in entries {
-    first.would_refuse(entry.key) == second.would_refuse(entry.key)
-  }
-
+  require every entry in entries { refuse_alike(first, second, entry.key) }
   claim identical(first.unknown_among(entries), second.unknown_among(entries))
 }
 

@@ -50,7 +50,9 @@ pub fn Input.record(
 ) -> Form<E> fails Invalid<E> {
   claim succeeds == (@value is :record(_))
   claim if succeeds {
-    result.failures.is_empty() and result.blank_text == blank_text
+    result.failures.is_empty()
+      and result.candidates().is_empty()
+      and result.blank_text == blank_text
   }
 
   claim if succeeds and @value is :record(fields) {
@@ -189,6 +191,10 @@ pub fn Form.finish(take self) -> Passed<E> fails Invalid<E> {
   }
 
   spec form = self
+  prove every at, entry in @fields.entry_list() {
+    @would_refuse(entry.key) == (@unknown_count > 0 and @is_unknown[at])
+  }
+
   Form { fields, is_unknown, unknown_count, lacking, failures: found, .. } = take self
   var failures = found
   if unknown_count > 0 {
@@ -260,12 +266,15 @@ internal spec fn Form.would_refuse(self, name: Str) -> Bool {
 }
 
 // Says whether this is the same form as before, failures aside, but with one more name that it
-// knows.
+// knows. If that's left out, the form can suggest it for any field that's still unknown.
 spec fn Form.has_asked_for(self, name: Str, before: Form<E>) -> Bool {
   identical(@fields, before.fields)
     and @blank_text == before.blank_text
     and every other, _ in @fields {
       @would_refuse(other) == (before.would_refuse(other) and other != name)
+        and if @would_refuse(other) {
+          @candidates() == before.candidates() + if @lacks(name) { [name] } else { [] }
+        }
     }
 }
 
@@ -275,7 +284,7 @@ internal spec fn Form.unknown_among(self, entries: [MapEntry<Text, Value>]) -> A
   claim result.is_empty() == every entry in entries { not @would_refuse(entry.key) }
 
   last = entries.last() else return []
-  reason = Reason<E>.unknown_field(near.nearest(last.key, @lacking.list()))
+  reason = Reason<E>.unknown_field(near.suggestion(last.key, @candidates()))
   @unknown_among(entries[..entries.size - 1])
     + if @would_refuse(last.key) { [([Frozen.of(:field(last.key))], reason)] } else { [] }
 }
@@ -284,6 +293,12 @@ internal spec fn Form.unknown_among(self, entries: [MapEntry<Text, Value>]) -> A
 internal spec fn Form.found(self) -> List<Failure<E>> { @failures }
 
 internal spec fn Form.given(self) -> Map<Text, Value> { @fields }
+
+internal spec fn Form.candidates(self) -> [Text] {
+  claim every name in result { name.size <= Size.max_items() }
+
+  @lacking.all()
+}
 
 internal spec fn Form.blanks(self) -> BlankText { @blank_text }
 
