@@ -399,11 +399,6 @@ pub proof fn suggests_what_fits(
       is_wanted(chosen, given, blank_text, checks, order) and near.are_near(field, chosen)
     none => not (is_wanted(name, given, blank_text, checks, order) and near.are_near(field, name))
   }
-
-  lacks_what_is_wanted(name, given, blank_text, checks, order)
-  if near.suggestion(field, lacking(given, blank_text, checks, order)) is some(chosen) {
-    lacks_what_is_wanted(chosen, given, blank_text, checks, order)
-  }
 }
 
 // A failure for each field that nothing asks for, in the input's order, if those are refused.

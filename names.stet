@@ -15,7 +15,6 @@ pub fn Names.new() -> Names { Names { bytes: [] } }
 pub fn Names.push(edit self, name: Str) {
   claim @all() == (old self).all() + [name]
 
-  proof packs_one_more(@pushed, name)
   @pushed = proof_only(@pushed + [name])
   if @bytes.is_empty() { @bytes.reserve(first_capacity) }
   @bytes.extend(name)
@@ -45,10 +44,6 @@ spec fn packed(names: [Text]) -> [u8] {
   first.bytes + [end_mark] + packed(names[1..])
 }
 
-proof fn packs_one_more(names: [Text], name: Text) {
-  claim packed(names + [name]) == packed(names) + name.bytes + [end_mark]
-}
-
 proof fn first_mark_ends_a_name(names: [Text]) {
   claim if packed(names).find(end_mark) is some(end) {
     not names.is_empty()
@@ -56,11 +51,7 @@ proof fn first_mark_ends_a_name(names: [Text]) {
       and packed(names)[end + 1..] == packed(names[1..])
   }
 
-  if names.first() is some(first) {
-    text_has_no_mark(first)
-    prove packed(names)[first.size] == end_mark
-    prove packed(names).find(end_mark) == first.size
-  }
+  if names.first() is some(first) { text_has_no_mark(first) }
 }
 
 proof fn text_has_no_mark(text: [u8]) {
@@ -68,8 +59,5 @@ proof fn text_has_no_mark(text: [u8]) {
   decreases text.size
   claim not text.has(end_mark)
 
-  if not text.is_empty() {
-    utf8_rest(text)
-    text_has_no_mark(text[utf8_width(text[0])..])
-  }
+  if not text.is_empty() { text_has_no_mark(text[utf8_width(text[0])..]) }
 }

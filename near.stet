@@ -21,9 +21,9 @@ pub fn nearest(name: Str, candidates: [Text]) -> Text? {
 fn is_better(one: Str, other: Str, name: Str) -> Bool {
   claim result == ranks_before(one, other, name)
 
-  proof starts_whole(one)
-  proof starts_whole(other)
-  proof starts_whole(name)
+  proof starts_whole(one)    // The code reads characters, where the claim has code points.
+  proof starts_whole(other)  // Likewise.
+  proof starts_whole(name)   // Likewise.
   (not is_same(one.chars, name.chars), one) < (not is_same(other.chars, name.chars), other)
 }
 
@@ -32,8 +32,8 @@ fn is_better(one: Str, other: Str, name: Str) -> Bool {
 pub fn is_near(one: Str, other: Str) -> Bool {
   claim result == are_near(one, other)
 
-  proof starts_whole(one)
-  proof starts_whole(other)
+  proof starts_whole(one)    // At first, all of the name is left.
+  proof starts_whole(other)  // Likewise.
   var a = one.chars, b = other.chars
   loop {
     invariant are_near(one, other) == are_within_one_edit(folded(a), folded(b))
@@ -121,20 +121,6 @@ proof fn first_difference_decides(a: [Int], b: [Int]) {
     } else {
       a.is_empty() or are_within_one_edit(a[1..], b[1..])
     }
-
-  prove has_edit_at(a, b, 0) == starts_with_edit(a, b)
-
-  if a.size > 0 and b.size > 0 and a[0] == b[0] {
-    prove every at in 1..=min(a.size, b.size) {
-      has_edit_at(a, b, at) == has_edit_at(a[1..], b[1..], at - 1)
-    }
-
-    prove every at in 0..min(a.size, b.size) {
-      has_edit_at(a[1..], b[1..], at) == has_edit_at(a, b, at + 1)
-    }
-
-    prove if starts_with_edit(a, b) { a == b or has_edit_at(a[1..], b[1..], 0) }
-  }
 }
 
 // What should be suggested for a name: the near candidate that ranks first.
