@@ -99,6 +99,37 @@ Value.
 A validator that could return or fail between `record()` and `finish()` doesn't compile, so failures
 can't be lost that way.
 
+### Misspelled fields
+A form that refuses an unknown field suggests a near name, if it can.
+
+```stet
+import forms/validate { Value }
+
+type Problem = too_acidic
+
+fn check_sample(input: validate.Input<Problem>) -> F64? {
+  var form = input.record(unknown_fields: :refuse)
+  ph = form.optional("ph", cell => cell.float(0, 14))
+  form.finish().get(ph)
+}
+
+fn main() {
+  value = Value.from_json(`{"pH": 7, "colour": "red"}`)
+  _ = validate.run(value, check_sample) catch report { Console.print("{report}") }
+}
+```
+It prints:
+
+    pH: isn't a known field (did you mean "ph"?)
+    colour: isn't a known field
+
+- The name is one that this same form asked for, and that the record doesn't have. A record has a
+  field that's null or was refused, but not a [blank that counts as left out](#empty-boxes).
+- Two names are near if, ignoring the case of ASCII letters, they're equal or one edit apart. An edit
+  adds, drops or replaces one code point, or swaps two that are side by side.
+- If several fit, one that differs only in case wins, and then the first in byte order.
+- The failure is `:unknown_field(suggestion)`, which holds the name or none.
+
 ### Empty boxes
 A browser sends an empty box as empty text. Start a form with `record(blank_text: :leave_out)` to have
 blank text count as left out, so that an optional field passes as none and a required one gives
@@ -243,9 +274,9 @@ report for a line on each, or use `path_text()` and match on the reason to word 
 Failures share their steps, so each is a `Frozen<Step>`. Test a path with a pattern, as in
 `failure.path is [:field("email")]`.
 
-A name of more than 200 bytes is printed by its two ends, unless you give `path_text` a larger
-`max_name_bytes`. Control characters in a name or a choice are printed as escapes. Your own errors
-are printed as you word them, so escape any input that you put in one.
+In a path, a name of more than 200 bytes is printed by its two ends, unless you give `path_text` a
+larger `max_name_bytes`. Control characters in a name or a choice are printed as escapes. Your own
+errors are printed as you word them, so escape any input that you put in one.
 
 A failure of `one_of` is `:not_one_of(choices, more)`. It holds the first 20 choices and how many more
 there are, so its line may end as in `T19, T20, or 1980 more`.
@@ -264,6 +295,7 @@ passes, that's one `:no_match` failure. It holds a report for each, with paths t
   under 400 bytes, took 192 MB. If no tag can choose, lower the limit on depth.
 - `one_of` tries its choices in turn, so its time grows with their number. If that's too slow, look
   the text up in a Set, and fail with an error of your own.
+- Each unknown field that's refused is compared with each of the form's fields that was left out.
 - `zip` and `passed.get` may copy a field's value, where `rule` only borrows it. So if each row needs
   a large field further out, give that field straight to `rule`, and zip the row's own.
 
@@ -354,6 +386,9 @@ fields further out ([any_form.stet](any_form.stet), [any_order.stet](any_order.s
   or null.
 - If it refuses unknown fields, those are exactly the ones that neither it nor its input's tags asked
   for.
+- An unknown field's failure holds a suggestion exactly when [some name fits](#misspelled-fields), and
+  it's the one that wins among those ([near.stet](near.stet)). Suggestions play no part in the values,
+  in which failures there are, or in their paths or order.
 - If it counts blank text as left out, a blank in a field that it asks for gives the same values as
   leaving that field out, or, skips aside, the same failures. What's blank is left to Stet's `trim`.
 - Skips aside, it reports each check's failures, once, in the order written and under the field's
@@ -396,7 +431,7 @@ characters are blank; which record or list a skip is reported at; telling whethe
 reported a field that's named again; reading JSON; printing; and what a report
 costs. tests/model.tests compares generated, nested validators with a plain model, and runs them in
 reverse and random orders. test/misuse.sh shows that a form or a list of rows which isn't finished
-doesn't compile, and test/readme.sh runs the three whole programs on this page.
+doesn't compile, and test/readme.sh runs the four whole programs on this page.
 
 **Checked at run time:** a validator that calls itself uses stack for each level of its input, and
 so do `Value.from_json` and printing a nested `:no_match`. So limit the depth of any Value that you
