@@ -354,6 +354,8 @@ It prints:
     is nested too deeply: the limit is 8 levels
 
 ## What's proved
+A *skip* is the failure "a check couldn't run". "Skips aside" means that only the other failures count.
+
 Single values:
 - `bool`, `int`, `float`, `text`, `parse_int` and `parse_float` accept exactly the values within
   their limits, and return them. What a text spells is left to Stet's own `trim`, `to_int` and
@@ -366,14 +368,15 @@ Single values:
   none.
 
 Values that hold others:
-- `optional`, `list`, `dictionary`, `either`, `tag` and `both` pass exactly when the value has the
-  right kind and size and the checks inside them pass, and return what those checks made. For
-  `either`, that's the first, or the second if the first wasn't skipped.
+- `optional`, `list`, `dictionary`, `tag` and `both` pass exactly when the value has the right kind
+  and size and the checks inside them pass, and return what those checks made.
+- `either` returns what its first alternative makes. If that one fails, and wasn't just skipped, it
+  returns what the second makes.
 - Skips aside, a list or a dictionary reports a wrong size, and then every failure of every item,
   once, in order and under the item's index or name. `tag` reports its field's failures under the
   name, and `both` those of one validator and then the other's.
-- `tagged` passes and fails just as `tag` does. Its input has the same value, and that one more tag.
-  `optional`, `either` and `both` pass an input's tags on, and a field or an item starts with none.
+- `tagged` passes and fails just as `tag` does. Its `input()` has the same value, and knows that tag
+  too. `optional`, `either` and `both` pass an input's tags on, and a field or an item starts with none.
 - If neither alternative passes and one was skipped, so is `either`. Otherwise its `:no_match` holds
   both reports, in order, with a nested `either`'s spread out.
 - A report is never empty, and never holds a skip beside another failure, or more than one skip.
@@ -400,7 +403,10 @@ fields further out ([any_form.stet](any_form.stet), [any_order.stet](any_order.s
 
 A list with keys and rules, one call at a time:
 - `rows` checks the size and every row. `row.field` and `row.optional` pass exactly when a form's
-  would, with the same value, and a row never passes with one of them that didn't.
+  would, with the same value.
+- A row never passes if a field that's named for a key or a column failed. It's proved that
+  `row.field` and `row.optional` note such a failure, unless the row has already failed. That it then
+  reaches the row's report is only tested, and so is that they get the `blank_text` given to `rows`.
 - `key` gives one repeat to just those rows whose key an earlier row has, after their earlier repeats.
   It holds the first such row's index. A field that failed or was left out makes no key. A key or a
   column changes no row's value, and removes none of its failures.
@@ -412,26 +418,35 @@ A list with keys and rules, one call at a time:
 - Keeping the good rows of a list refuses it whole exactly when its size or a rule is at fault.
   Otherwise it accepts just the rows that passed and repeat nothing, and refuses just the others, in
   order. Either way, skips aside, it has the same failures as `finish`, in the same order.
-- From `keep_good_rows` down, for a list with one key ([any_rows.stet](any_rows.stet)): as many rows
-  come out as went in, and each accepted row passed its check and has no earlier row's id.
+- For a whole call of `keep_good_rows`, with a required `id` as its one key and no rules or limits
+  ([any_rows.stet](any_rows.stet)): as many rows come out as went in, and each accepted row passed its
+  check and has no earlier row's id.
 
 No call on an input, a form, a list of rows or a field panics, unless the code that you give it does
-([proved.stet](proved.stet)). That's proved of each call for any inner validators, and from `run`
-down for one nested validator, a batch whose rows need a field further out.
+([proved.stet](proved.stet)). That's proved of each call for any inner validators, and of a whole
+`run` for one nested validator, a batch whose rows need a field further out.
 
-**Where the proofs stop.** They're checked for the types in those files and the demos, or for Ints
-where those don't use a call. They don't cover a validator that edits what it captures, uses a port
-or calls itself, or running out of memory. The laws about a form are about one level. They take each
+**Where the proofs stop.** Each call is proved for sample types: those that these files and the demos
+give it, or else Int. The proofs don't cover a validator that edits what it captures, uses a port or
+calls itself, or running out of memory. The laws about a form are about one level. They take each
 field's validator as given, and leave out rules on a `zip`, and nested validators that need another
 field of the same form.
 
-**Only tested:** reordering at several levels at once, inside `both`, or with what those laws leave
-out; that a rule or a validator is called only once, and a blank field's validator not at all; which
-characters are blank; which record or list a skip is reported at; telling whether a row has already
-reported a field that's named again; reading JSON; printing; and what a report
-costs. tests/model.tests compares generated, nested validators with a plain model, and runs them in
-reverse and random orders. test/misuse.sh shows that a form or a list of rows which isn't finished
-doesn't compile, and test/readme.sh runs the four whole programs on this page.
+The law on reordering doesn't hold for keys and columns. What one finds wrong with a field is left out
+if the row already has a failure anywhere inside that field, or matched no alternative. So a failure
+can be hidden, and their order can decide which ([REVIEWS.md](REVIEWS.md)).
+
+**Only tested:**
+- Reordering at several levels at once, inside `both`, or with what the laws about a form leave out.
+- That a rule or a validator is called only once, and a blank field's validator not at all.
+- Which characters are blank.
+- Which record or list a skip is reported at.
+- Telling whether a row has already reported a field that a key or a column names.
+- Reading JSON, printing, and what a report costs.
+
+tests/model.tests compares generated, nested validators with a plain model, and runs them in reverse
+and random orders. test/misuse.sh shows that a form or a list of rows which isn't finished doesn't
+compile, and test/readme.sh runs the four whole programs on this page.
 
 **Checked at run time:** a validator that calls itself uses stack for each level of its input, and
 so do `Value.from_json` and printing a nested `:no_match`. So limit the depth of any Value that you
