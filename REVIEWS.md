@@ -57,3 +57,46 @@ These follow what README.md or NOTES.md says, but could hurt a user.
 The laboratory example has two limits that no page mentions. One row with a cell too few or too many
 ends the run with that line's number, so no other row is vetted or kept. And a file of one sample
 with no heading gives `0 samples ready to import`, and exits with 0.
+
+## 2027-01-06, of c23c794
+A second look at the same code, so the two bugs above still stand. Tried, through callers that aren't
+committed: adding the package to another project and releasing that; validators that use a port, edit
+what they capture, return a borrow or a unique value, or run in several tasks; skips with alternatives
+and keys; two tags with suggestions; every code point in a suggested name; JSON's options; odd spellings
+of numbers; a large field further out; 200 alternatives; a column in a recursive validator; the speed of
+good input; and more odd input in both examples. Nothing panicked, and I found no wrong answer.
+
+### Bug
+**A column in a validator that calls itself takes minutes on under 1 KB of good input.** A part has a
+whole number `mass` and a list `parts`, and its value is its total mass. `check_parts` starts
+`input.rows(check_part)`, and has a rule that limits the total of
+`rows.column(row => row.field("parts", check_parts))`. There's no `either` or `both`.
+- Input: `{"mass":1,"parts":[` 32 times and then `]}` 32 times. That's 672 bytes, and inside the default
+  limit on depth, which allows 50 such parts.
+- Right: the value 32, at once. With the column on `mass` instead, it takes under 1 ms.
+- Got: 32, after 320 s. 24 parts took 1.1 s, 28 took 17 s and 30 took 71 s.
+
+An ordinary tree is seldom that deep, but any caller of a web service could send one. README.md says
+that a column's check runs again. Its advice on untrusted input warns of doubling only with `either` and
+`both`, so a user who follows it is still exposed.
+
+### For the owner to decide
+- **Some good input is slower since suggestions, though the ticket asked that none be.** A form refuses
+  unknown fields and asks for 300 optional ones. 200,000 records that have only the last took 0.54 s,
+  against 0.33 s at 231c8c9 (medians of 15 runs). With 30 fields it's about 30% slower. Records that
+  have all 30 are 40% faster.
+- **The rows that are kept may break the rule that passed.** With a total of at most 100, take the
+  amounts 90, -90 and 90, where the second row repeats the first's id. Rows 0 and 2 are accepted, and
+  add up to 180. NOTES.md does say that a rule is given refused rows too.
+- **A key is off, without a word, for rows that are lists.** If the row's validator accepts them,
+  `[["S-1", 1], ["S-1", 2]]` passes, since a key can only name a record's field.
+- **A rule that needs one field of an inner record waits for all of it.** With a rule on `address` and
+  `phone` that reads only the country, a bad `address.zip` hides the bad phone.
+- **Two keys without `at` can't be told apart.** A row that repeats both gets `[1]: repeats [0]` twice.
+- **`one_of` is slow with many choices.** 500,000 good cells against 2,000 codes took 5 s, where
+  searching the same list with `has` took 0.6 s.
+
+Users may copy these from the examples:
+- The laboratory example imports both `S-1` and `S-1 `, with a space after it, as different ids. It
+  reports an empty id as `must be text`, and not as `is required`.
+- The sign-up example accepts the addresses `" @ "` and `"a@b\r\nBcc: c@d"`, and prints the line break.
