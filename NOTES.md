@@ -1,8 +1,7 @@
 # Notes
 
 ## Open questions
-- Does a record "already have" a blank field, if its form counts blank text as left out? For now it
-  doesn't, by rule 14, so `{"ph": "", "pH": 7}` gets the suggestion `ph`, just as `{"pH": 7}` does.
+None.
 
 ## Rules that must always hold
 1. I get a value back only when every check has passed, and I always get one then. When I keep the
@@ -43,6 +42,7 @@
     A name fits if this same form asked for it, the record doesn't have it, and it's near: ignoring
     the case of ASCII letters, the two are equal or one edit apart. An edit adds, drops or replaces one
     code point, or swaps two that are side by side. A record has a field that's null or was refused.
+    It doesn't have a blank that its form counts as left out.
 22. A suggestion is only advice. It changes no value, nor which failures there are, nor their paths or
     order.
 
