@@ -348,3 +348,49 @@ test "a row says that a check couldn't run only if nothing else is wrong with it
     ],
   )
 }
+
+// A tube's value is its mass.
+fn check_tube(input: Input, blank_text: validate.BlankText) -> Int {
+  var form = input.record(blank_text: blank_text)
+  _ = form.field("id", Input.text)
+  _ = form.optional("barcode", Input.text)
+  mass = form.optional("mass", Input.int)
+  form.finish().get(mass) else 0
+}
+
+fn limit_optional_masses(edit rows: Rows) {
+  masses = rows.column(row => row.optional("mass", Input.int))
+  rows.rule(masses, cells => check_total(cells.filter_map(mass => mass), 100))
+}
+
+// Only the row's form is told what to make of blanks.
+fn kept_tubes(source: Str, blank_text: validate.BlankText) -> Kept {
+  kept(source, input => {
+    var rows = input.rows(row => check_tube(row, blank_text))
+    rows.key(row => row.field("id", Input.text), at: "id")
+    rows.key(row => row.optional("barcode", Input.text), at: "barcode")
+    limit_optional_masses(edit rows)
+    rows
+  })
+}
+
+test "a blank that the row's form leaves out is left out of keys and columns" {
+  source = `[{"id": "a", "barcode": "", "mass": " "}, {"id": "b", "barcode": "", "mass": 5}]`
+  expect kept_tubes(source, :leave_out) == :rows([(0, 0), (1, 5)], [])
+  expect kept_tubes(source.replace("5", "101"), :leave_out) == :whole(["too_heavy"])
+}
+
+test "a blank that the row says is required makes no key" {
+  expect kept_tubes(`[{"id": ""}, {"id": ""}]`, :leave_out)
+    == :rows([], [(0, ["[0].id: is required"]), (1, ["[1].id: is required"])])
+}
+
+test "a blank that the form keeps is a key only where the key requires it" {
+  expect kept_tubes(`[{"id": "", "barcode": ""}, {"id": "", "barcode": ""}]`, :keep)
+    == :rows([(0, 0)], [(1, ["[1].id: repeats [0]"])])
+}
+
+test "a blank that the row faults isn't left out" {
+  expect kept_tubes(`[{"id": "a", "mass": " "}, {"id": "b", "mass": 101}]`, :keep)
+    == :whole(["[0].mass: must be a whole number"])
+}
