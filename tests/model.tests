@@ -10,6 +10,7 @@ type TagName = kind | version | a  // A form may ask for the last as a field too
 
 type Shape =
   | even
+  | anything
   | optional(Shape)
   | list(Shape)
   | dictionary(Shape)
@@ -77,6 +78,7 @@ fn validated(input: Input<Problem>, shape: Shape, outer: [Field<Value?>], order:
     fails Invalid<Problem> | Problem {
   match shape {
     :even => if input.int() % 2 == 0 { input.value } else { fail Problem.odd }
+    :anything => input.value
     :optional(inner) => input.optional(part => validated(part, inner, outer, order)) else :null
     :list(inner) => :list(input.list(part => validated(part, inner, outer, order), max: max_items))
     :dictionary(inner) =>
@@ -282,6 +284,7 @@ fn model(
       refused(path, :custom(:odd), edit found)
     }
     (:even, _) => refused(path, :expected(:int), edit found)
+    (:anything, _) => value
     (:optional(_), :null) => Value.null
     (:optional(inner), _) => model(value, inner, outer, path, edit found, tags)
     (:list(inner), :list(items)) => {
@@ -499,8 +502,12 @@ fn model_cells(
 ) -> Map<Name, Text?> {
   var cells = Map<Name, Text?>()
   :record(given) = item else return cells
-  filled = without_blanks(given, batch.blank_text)
+  by_row = spread_out(own.failures)
   for name in batch.checks.flat_map(ListCheck.names) {
+    faults = by_row.filter(finding => finding.path == path + [:field(name.name)])
+    is_blank_left_out = (name == optional_cell and faults.is_empty())
+      or faults.any(finding => finding.reason is :missing)
+    filled = without_blanks(given, if is_blank_left_out { :leave_out } else { batch.blank_text })
     if name == optional_cell and filled.get(name.name) is none | some(:null) {
       cells[name] = none
       continue
@@ -519,6 +526,18 @@ fn model_cells(
   }
 
   cells
+}
+
+// Returns these findings and all that their alternatives hold, each with its full path.
+fn spread_out(found: [Finding], start: [Step] = []) -> List<Finding> {
+  var all = List<Finding>()
+  for finding in found {
+    path: List<Step> = start + finding.path
+    all.push(Finding { path, reason: finding.reason })
+    for inner in finding.alternatives { all.append(spread_out(inner, path)) }
+  }
+
+  all
 }
 
 fn ListCheck.names(self) -> List<Name> {
@@ -581,6 +600,7 @@ fn input_for(shape: Shape, edit rng: random.Rng) -> Value {
 
   match shape {
     :even => :int([0, 0, 2, 1][rng.below(4)])
+    :anything => if rng.below(2) == 0 { :int(0) } else { :text("") }
     :optional(inner) => input_for(inner, edit rng)
     :list(inner) => :list(List.filled_by(rng.below(4), _ => input_for(inner, edit rng)))
     :dictionary(inner) => :record(
@@ -825,19 +845,19 @@ fn any_batch(depth: Int, edit rng: random.Rng) -> Batch {
   cell: Shape = match rng.below(6) {
     0 if depth > 0 => :rows(any_batch(depth - 1, edit rng))
     1 => shape_with_skips(rng.below(2), edit rng)
+    2 => :anything
     else => :even
   }
 
-  blank_text = BlankText.all[rng.below(2)]
   var members = Name.all.map(name => Check.member(Member {
     name,
-    shape: cell,
+    shape: if rng.below(4) > 0 { cell } else { [Shape.even, :anything][rng.below(2)] },
     is_optional: name == optional_cell,
   }))
 
   if rng.below(8) == 0 { _ = members.pop() }
   if rng.below(4) == 0 { members.push(:rule(any_rule(edit rng))) }
-  form = Shape.record(members, false, blank_text)
+  form = Shape.record(members, false, BlankText.all[rng.below(2)])
   row: Shape = match rng.below(6) {
     0 => :optional(form)
     1 => :either(:even, form)
@@ -849,7 +869,7 @@ fn any_batch(depth: Int, edit rng: random.Rng) -> Batch {
     row,
     cell,
     checks: List.filled_by(rng.below(4), _ => any_list_check(edit rng)),
-    blank_text,
+    blank_text: BlankText.all[rng.below(2)],
   }
 }
 
@@ -869,6 +889,30 @@ test "keys and rules across rows are the model's, in any order" (outside: Outsid
     value = input_for(shape, edit rng)
     expect_as_modeled(value, shape, outside)
     expect_same_reordered(value, shape, outside, edit rng)
+  }
+}
+
+test "a blank that the row's form leaves out is as if absent, to keys and columns too" (seed: u64) {
+  var rng = random.new(seed)
+  cell = each(Shape.even, Shape.anything)
+  members = Name.all.map(name => Check.member(Member {
+    name,
+    shape: cell,
+    is_optional: name == optional_cell,
+  }))
+
+  form = Shape.record(members, false, :leave_out)
+  for row in [form, :either(:even, form), :both(form, form)] {
+    checks = List.filled_by(3, _ => any_list_check(edit rng))
+    shape = Shape.rows(Batch { row, cell, checks, blank_text: :keep })
+    blank = List.filled_by(max_rows, _ => input_for(form, edit rng))
+    absent = blank.map(item => match item {
+      :record(given) => Value.record(without_blanks(given, :leave_out))
+      else => copy item
+    })
+
+    expect outcome(:list(blank), shape, :passed, :written)
+      == outcome(:list(absent), shape, :passed, :written)
   }
 }
 
