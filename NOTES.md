@@ -1,7 +1,11 @@
 # Notes
 
 ## Open questions
-None.
+- Is it all right that, in two cases, rule 14 reaches keys and columns only if `rows` is given
+  `blank_text: :leave_out` too? A list sees its rows' failures and not their forms, so by rule 23 a
+  blank in an optional field of the form still goes to the check of a key or a column when:
+  - the key or column requires that field, or
+  - a rule of the form fails `at` that field, which counts as faulting the blank.
 
 ## Rules that must always hold
 1. I get a value back only when every check has passed, and I always get one then. When I keep the
@@ -25,7 +29,7 @@ None.
 13. A form that a tag chose with `tagged`, and that refuses unknown fields, refuses exactly those that
     neither it nor that tag asked for. If several tags led to it, it knows them all.
 14. Where a form counts blank text as left out, a blank in a field that it asks for gives the same
-    answer as leaving that field out.
+    answer as leaving that field out, for keys and columns too.
 15. A row has a key whenever that key's fields passed and none counts as left out, whatever else
     failed. The first row with a key keeps it, and each later one in that list gets a failure that
     holds the first row's index, and never the key. Keys are compared as checked values.
@@ -45,6 +49,9 @@ None.
     It doesn't have a blank that its form counts as left out.
 22. A suggestion is only advice. It changes no value, nor which failures there are, nor their paths or
     order.
+23. Whatever the form, a blank counts as left out where a key or a column names its field as optional
+    and the row's validator doesn't fault it. Where the row says that a blank `is required`, keys and
+    columns lack that field too. Any other blank goes by the `blank_text` given to `rows`.
 
 ## Other rules
 - Unknown fields are ignored unless the form refuses them.

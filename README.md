@@ -255,7 +255,10 @@ several fields, zip them: `row => row.field("plate", Input.text).zip(row.field("
 - That check runs again, so it shouldn't change anything. Its failure is reported only if the row has
   none at that field yet, and didn't fail to match every alternative. If only some of a row's forms
   have the field, name it with `optional`.
-- If the row's form has `blank_text: :leave_out`, give that to `rows` too.
+- A [blank](#empty-boxes) counts as left out if the row says that it `is required`, or if it's named
+  with `optional` and the row's validator doesn't fault it. That holds for any form. Any other blank
+  goes to the check, unless you give `rows` its own `blank_text: :leave_out`. Do that if a key or a
+  column requires a field that's optional in the form, or if a rule reports `at` an optional field.
 - A row has a key if those fields passed and none was left out, even if the row is refused.
 - A key can be any owned type that a Map's key can, such as Text, so it can't be a Str or a float. For
   a float, have the check return `(number + 0.0).bits()`.

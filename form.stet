@@ -142,11 +142,12 @@ fn find_field(fields: Map<Text, Value>, name: Str, blank_text: BlankText) -> rea
   from fields
 
   value = try fields.get(name)
-
-  // This trims as `parse_int` does. `is_blank` would count Unicode's spaces too.
-  if blank_text == :leave_out and value is :text(text) and text.trim().is_empty() { return none }
+  if blank_text == :leave_out and is_blank(value) { return none }
   value
 }
+
+// This trims as `parse_int` does. `Str.is_blank` would count Unicode's spaces too.
+fn is_blank(value: Value) -> Bool { value is :text(text) and text.trim().is_empty() }
 
 fn Form.mark_known(edit self, name: Str) {
   if @unknown_count > 0 and @fields.position(name) is some(at) and @is_unknown[at] {
@@ -160,6 +161,12 @@ fn Form.mark_lacking(edit self, name: Str) {
 }
 
 fn Form.reject<E: Owned, T>(edit self, take report: Invalid<E>) -> Field<T> {
+  field = failed_field<T, E>(report)
+  @failures.append(report.failures)
+  field
+}
+
+fn failed_field<T, E: Owned>(report: Invalid<E>) -> Field<T> {
   // A validator can make a skip of its own, with any distance. The farthest stays the farthest.
   distance = if report.failures[0].reason is :skipped(nearer) {
     nearer.saturating_add(1)
@@ -167,7 +174,6 @@ fn Form.reject<E: Owned, T>(edit self, take report: Invalid<E>) -> Field<T> {
     0
   }
 
-  @failures.append(report.failures)
   Field { value: none, distance }
 }
 

@@ -5,7 +5,9 @@ part of validate
 pub unique type Row<E: Owned> {
   fields: read Map<Text, Value>,
   blank_text: BlankText,
-  // The row's failures so far, and those that only this key or column has found.
+  // The failures from the row's validator.
+  own: [Failure<E>],
+  // All of the row's failures so far, and those that only this key or column has found.
   reported: [Failure<E>],
   found: List<Failure<E>> = [],
 }
@@ -16,7 +18,7 @@ pub type Picker<F, E: Owned> = fn(edit Row<E>) -> Field<F>
 // Checks a field that has to be there, as a form does.
 pub fn Row.field<E: Owned, T>(edit self, name: Str, validator: Validator<T, E>) -> Field<T> {
   claim result.has_passed()
-    == (not is_left_out(@fields, name, @blank_text)
+    == (not is_left_out(@fields, name, @blank_text_for(name, is_optional: false))
       and run<T, E>(@fields[name], validator) succeeds)
   claim if result.value is some(made) {
     identical(made, run<T, E>(@fields[name], validator)) and not result.has_gap
@@ -27,15 +29,20 @@ pub fn Row.field<E: Owned, T>(edit self, name: Str, validator: Validator<T, E>) 
   // A row never passes with a field that didn't.
   claim result.has_passed() or not @reported.is_empty() or not @found.is_empty()
 
-  var form = lenient_form<E>(@fields, @blank_text)
-  field = form.field<T>(name, validator)
-  @report_once(name, form.into_failures())
-  field
+  value = @fields.get(name) else return @reject<T>(name, Invalid<E>.new(:missing))
+  if is_blank(value) and @blank_text_for(name, is_optional: false) == :leave_out {
+    return @reject<T>(name, Invalid<E>.new(:missing))
+  }
+
+  made = run<T, E>(value, validator) catch report { return @reject<T>(name, report) }
+  Field { value: some(made) }
 }
 
-// Checks a field that may be left out or null. It passes as none then, and makes no key.
+// Checks a field that may be left out or null. It passes as none then, and makes no key. So does a
+// blank that the row's validator doesn't fault.
 pub fn Row.optional<E: Owned, T>(edit self, name: Str, validator: Validator<T, E>) -> Field<T?> {
-  spec is_absent = is_left_out(old @fields, name, old @blank_text) or (old @fields)[name] is :null
+  spec blank_text = (old self).blank_text_for(name, is_optional: true)
+  spec is_absent = is_left_out(old @fields, name, blank_text) or (old @fields)[name] is :null
 
   claim result.has_passed() == (is_absent or run<T, E>(@fields[name], validator) succeeds)
   claim if result.value is some(made) {
@@ -53,20 +60,66 @@ pub fn Row.optional<E: Owned, T>(edit self, name: Str, validator: Validator<T, E
     @has_reported<T>(name, validator, old self)
   }
 
-  if find_field(@fields, name, @blank_text) is none | some(:null) {
-    return Field { value: some(none), has_gap: true }
+  gap = Field<T?> { value: some(none), has_gap: true }
+  value = @fields.get(name) else return gap
+  if value is :null { return gap }
+  if is_blank(value) and @blank_text_for(name, is_optional: true) == :leave_out { return gap }
+
+  made = run<T, E>(value, validator) catch report { return @reject<T?>(name, report) }
+  Field { value: some(some(made)) }
+}
+
+// Says what to make of a blank in one field. The row's form can't be seen from here, so this goes
+// by what the row's validator said of that field.
+fn Row.blank_text_for(self, name: Str, is_optional: Bool) -> BlankText {
+  faults = faults_in<E>(name, @own)
+  is_lacking = if faults.is_empty() {
+    is_optional
+  } else {
+    faults.any(fault => fault.is_missing and fault.path.size == 1)
   }
 
-  @field<T?>(name, input => input.optional<T>(validator))
+  if is_lacking { :leave_out } else { @blank_text }
 }
 
-fn lenient_form<E: Owned>(fields: Map<Text, Value>, blank_text: BlankText) -> Form<E> {
-  Form { fields, blank_text, failures: [] }
+// A failure's full path from its row, and whether it's "is required".
+data Fault { path: Steps, is_missing: Bool }
+
+// Returns the failures at or inside one field of a row, including those that a :no_match holds.
+// `start` leads from the row to where these failures' paths begin.
+fn faults_in<E: Owned>(
+  name: Str,
+  failures: [Failure<E>],
+  start: [Frozen<Step>] = [],
+) -> List<Fault> {
+  var faults = List<Fault>()
+  for failure in failures {
+    if failure.is_skip() or (start.is_empty() and leads_elsewhere(failure.path, name)) { continue }
+    path: Steps = start + failure.path
+    if failure.reason is :no_match(alternatives) {
+      for report in alternatives { faults.append(faults_in<E>(name, report.failures, path)) }
+    }
+
+    if not path.is_empty() {
+      faults.push(Fault { path, is_missing: failure.reason is :missing })
+    }
+  }
+
+  faults
 }
 
-fn Form.into_failures(take self) -> List<Failure<E>> {
-  Form { failures, .. } = take self
-  failures
+fn leads_elsewhere(path: [Frozen<Step>], name: Str) -> Bool {
+  match path {
+    [] => false
+    [:field(first), ..] => first != name
+    [:index(_), ..] => true
+  }
+}
+
+fn Row.reject<E: Owned, T>(edit self, name: Str, take report: Invalid<E>) -> Field<T> {
+  field = failed_field<T, E>(report)
+  @report_once(name, report.under(:field(name)).failures)
+  field
 }
 
 // The row's validator has usually reported what's wrong with a field. If it hasn't, the failures
@@ -92,15 +145,16 @@ fn speaks_of<E: Owned>(failures: [Failure<E>], name: Str) -> Bool {
 }
 
 // Returns the field that a picker chooses from a row, and any failures that are new.
-fn pick_from<F: Owned, E: Owned>(
+fn pick_from<T, F: Owned, E: Owned>(
   value: Value,
   blank_text: BlankText,
-  reported: [Failure<E>],
+  checked: CheckedRow<T, E>,
   picker: Picker<F, E>,
 ) -> (Field<F>, List<Failure<E>>) {
   // Whether a row has to be a record is for its own validator to say.
   :record(fields) = value else return (Field { value: none }, [])
-  var row = Row<E> { fields, blank_text, reported }
+  own = checked.failures[..checked.own_count]
+  var row = Row<E> { fields, blank_text, own, reported: checked.failures }
   field = picker(edit row)
   (field, take row.found)
 }
@@ -113,10 +167,11 @@ spec fn Row.has_reported<E: Owned, T>(
   before: Row<E>,
 ) -> Bool {
   is_new = not speaks_of<E>(before.reported, name) and not speaks_of<E>(before.found, name)
+  blank_text = before.blank_text_for(name, is_optional: false)
   identical(self, Row { ..before, found: @found })
     and identical(
       account(@found),
       account(before.found)
-        + if is_new { field_failures<T, E>(@fields, name, @blank_text, validator) } else { [] },
+        + if is_new { field_failures<T, E>(@fields, name, blank_text, validator) } else { [] },
     )
 }

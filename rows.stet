@@ -20,11 +20,13 @@ pub unique type Rows<T, E: Owned> {
 type CheckedRow<T, E: Owned> {
   value: T?,
   failures: List<Failure<E>> = [],
+  // How many of those came from the row's validator. Keys and columns found the rest.
+  own_count: Size = 0,
   repeats: List<Failure<E>> = [],
-} where value is not none or not failures.is_empty()
+} where own_count <= failures.size and (value is not none or own_count > 0)
 
 // Checks a list's size and each of its rows, as `list` does, and leaves it open for keys and rules.
-// `blank_text` is for the fields that those name, so it should be what the row's own form has.
+// With `blank_text: :leave_out`, those count every blank as left out, whatever its row says of it.
 pub fn Input.rows<E: Owned, T>(
   self,
   row: Validator<T, E>,
@@ -48,7 +50,7 @@ pub fn Input.rows<E: Owned, T>(
 }
 
 fn check_row<T, E: Owned>(value: Value, validator: Validator<T, E>) -> CheckedRow<T, E> {
-  claim result.repeats.is_empty()
+  claim result.repeats.is_empty() and result.own_count == result.failures.size
   claim if run<T, E>(value, validator) fails report {
     identical(result.failures, report.failures)
   } else {
@@ -56,7 +58,7 @@ fn check_row<T, E: Owned>(value: Value, validator: Validator<T, E>) -> CheckedRo
   }
 
   made = run<T, E>(value, validator) catch report {
-    return CheckedRow { value: none, failures: report.failures }
+    return CheckedRow { value: none, own_count: report.failures.size, failures: report.failures }
   }
 
   CheckedRow { value: some(made) }
@@ -71,7 +73,7 @@ fn Rows.pick<T, E: Owned, F: Owned>(edit self, index: Size, picker: Picker<F, E>
   claim identical(@rows[index].repeats, (old @rows)[index].repeats)
   claim every i, row in old @rows { i == index or identical(@rows[i], row) }
 
-  (field, found) = pick_from<F, E>(@values[index], @blank_text, @rows[index].failures, picker)
+  (field, found) = pick_from<T, F, E>(@values[index], @blank_text, @rows[index], picker)
   @rows[index].failures.append(found)
   field
 }
@@ -118,7 +120,7 @@ fn CheckedRow.finish(take self, index: Size) -> T fails Invalid<E> {
     identical(without_skips(account(report.failures)), @account_at(index))
   }
 
-  CheckedRow { value, failures: own, repeats } = take self
+  CheckedRow { value, failures: own, own_count: _, repeats } = take self
   var failures = own
   failures.append(repeats)
   if failures.is_empty() { return (take value) else never }
@@ -165,7 +167,7 @@ internal spec fn Rows.picked<T, E: Owned, F: Owned>(
   picker: Picker<F, E>,
 ) -> (Field<F>, List<Failure<E>>) {
   if not (0 <= index < @rows.size) { return (Field { value: none }, []) }
-  pick_from<F, E>(@values[index], @blank_text, @rows[index].failures, picker)
+  pick_from<T, F, E>(@values[index], @blank_text, @rows[index], picker)
 }
 
 // Says whether a row has its value and its own failures from before, and then just the picker's.
@@ -178,6 +180,7 @@ spec fn Rows.has_picked<T, E: Owned, F: Owned>(
   @rows.get(index) is some(row)
     and before.rows.get(index) is some(was)
     and identical(row.value, was.value)
+    and row.own_count == was.own_count
     and identical(row.failures, was.failures + before.picked<F>(index, picker).1)
 }
 
