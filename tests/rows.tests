@@ -394,3 +394,54 @@ test "a blank that the row faults isn't left out" {
   expect kept_tubes(`[{"id": "a", "mass": " "}, {"id": "b", "mass": 101}]`, :keep)
     == :whole(["[0].mass: must be a whole number"])
 }
+
+// The row checks only the site's depth, and there's a key on each of these other fields of it.
+fn site_complaints(source: Str, keys: [Str]) -> List<Text> {
+  complaints(source, input => {
+    var rows = input.rows(row => row.tag("site", site => site.tag("depth", Input.int)))
+    for name in keys {
+      rows.key(row => row.field("site", site => site.tag(name, Input.int)))
+    }
+
+    rows.finish()
+  })
+}
+
+test "a failure inside a field doesn't hide another that a key finds there" {
+  source = `[{"site": {"depth": "x", "id": "x", "code": "x"}}]`
+  keys = each(["id", "code"], ["code", "id"])
+  expect site_complaints(source, keys)
+    == ["depth", keys[0], keys[1]].map(name => "[0].site.{name}: must be a whole number")
+}
+
+test "a failure at the same path is reported once" {
+  expect site_complaints(`[{"site": 5}, {}]`, ["id", "code"])
+    == ["[0].site: must be a record", "[1].site: is required"]
+}
+
+fn check_numbers(input: Input, names: [Str]) -> Int {
+  var form = input.record()
+  for name in names { _ = form.field(name, Input.int) }
+  _ = form.finish()
+  0
+}
+
+fn complaints_of_either(first: [Str], second: [Str]) -> List<Text> {
+  complaints(
+    `[{"id": "x", "grams": "x"}]`,
+    input => by_id(input, row => {
+      row.either(same => check_numbers(same, first), same => check_numbers(same, second))
+    }).finish(),
+  )
+}
+
+test "matching no alternative hides only what one of them found" {
+  bad_id = "id: must be a whole number"
+  bad_grams = "grams: must be a whole number"
+  expect complaints_of_either(["grams"], ["ml"])
+    == ["[0]: matches no alternative: ({bad_grams}) or (ml: is required)", "[0].{bad_id}"]
+  expect complaints_of_either(["grams", "id"], ["ml"])
+    == ["[0]: matches no alternative: ({bad_grams}; {bad_id}) or (ml: is required)"]
+  expect complaints_of_either(["grams"], ["ml", "id"])
+    == ["[0]: matches no alternative: ({bad_grams}) or (ml: is required; {bad_id})"]
+}
