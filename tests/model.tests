@@ -25,11 +25,13 @@ type Shape =
   | borrowed(outer: u8)
   | rows(Batch)
 
-// A list with keys and rules. They check each field that they name as a `cell`, which needn't be
-// how the row checks it.
-data Batch { row: Shape, cell: Shape, checks: List<ListCheck>, blank_text: BlankText }
+// A list with keys and rules.
+data Batch { row: Shape, checks: List<ListCheck>, blank_text: BlankText }
 
-type ListCheck =
+// This checks each field that it names as a `cell`, which needn't be how the row checks it.
+data ListCheck { kind: ListCheckKind, cell: Shape }
+
+type ListCheckKind =
   | key(first: Name, second: Name?, at: Name?)
   // Every row's field has to equal a field further out, or else the first row's.
   | rule(column: Name, outer: u8?)
@@ -131,19 +133,16 @@ fn validated_rows(
     blank_text: batch.blank_text,
   )
   for position in in_turn(List.filled(batch.checks.size, List<Need>()), order) {
-    match batch.checks[position] {
+    cell = batch.checks[position].cell
+    match batch.checks[position].kind {
       :key(first, second, at) => rows.key(at: at?.name, row => {
-        a = validated_cell(edit row, first, batch.cell, outer, order)
+        a = validated_cell(edit row, first, cell, outer, order)
         a.zip(
-          if second is some(name) {
-            validated_cell(edit row, name, batch.cell, outer, order)
-          } else {
-            a
-          }
+          if second is some(name) { validated_cell(edit row, name, cell, outer, order) } else { a }
         )
       })
       :rule(name, further_out) => {
-        column = rows.column(row => validated_cell(edit row, name, batch.cell, outer, order))
+        column = rows.column(row => validated_cell(edit row, name, cell, outer, order))
         if further_out is some(number) {
           rows.rule_with(column, picked(outer, number), (cells, wanted) => {
             if not all_equal(cells, wanted.map(spelling)) { fail Problem.unequal }
@@ -440,14 +439,21 @@ fn model_rows(
 ) -> Verdicts {
   if items.size > max_rows { _ = refused(path, :too_many(max_rows), edit found) }
 
-  var rows = List<Value?>(), cells = List<Map<Name, Text?>>()
+  var rows = List<Value?>(), picks = batch.checks.map(_ => List<Map<Name, Text?>>())
   for index, item in items {
     here: List<Step> = path + [:index(index)]
     var own = Found {}
     made = model(item, batch.row, outer, here, edit own)
-    cells.push(model_cells(item, batch, outer, here, edit own))
-    for check in batch.checks {
-      :key(first, second, at) = check else continue
+    by_row = spread_out(own.failures)
+    for position, check in batch.checks {
+      picks[position].push(
+        model_cells(item, check, batch.blank_text, by_row, outer, here, edit own)
+      )
+    }
+
+    for position, check in batch.checks {
+      :key(first, second, at) = check.kind else continue
+      cells = picks[position]
       earlier = cells[..index].find_where(other => [first, second else first].all(name => {
         cells[index].get(name) is some(some(text))
           and other.get(name) is some(some(same))
@@ -463,8 +469,9 @@ fn model_rows(
   }
 
   var of_rules = Found {}
-  for check in batch.checks {
-    :rule(name, further_out) = check else continue
+  for position, check in batch.checks {
+    :rule(name, further_out) = check.kind else continue
+    cells = picks[position]
     var needed = List<Known>()
     if further_out is some(number) { needed.push(picked(outer, number)) }
     if cells.any(row => not row.has(name)) or needed.any(field => field.outcome is none) {
@@ -491,37 +498,34 @@ fn model_rows(
   Verdicts { rows, is_refused_whole: items.size > max_rows or of_rules != Found {} }
 }
 
-// Returns those fields of a row that keys and rules name, and that passed. `own` is what the row's
-// validator found, and gains what's wrong with any field that it doesn't speak of.
+// Returns those fields of a row that a key or a rule names, and that passed. `by_row` is what the
+// row's validator found. `own` has all of the row's failures, and gains those at any new path.
 fn model_cells(
   item: Value,
-  batch: Batch,
+  check: ListCheck,
+  blank_text: BlankText,
+  by_row: [Finding],
   outer: [Known],
   path: [Step],
   edit own: Found,
 ) -> Map<Name, Text?> {
   var cells = Map<Name, Text?>()
   :record(given) = item else return cells
-  by_row = spread_out(own.failures)
-  for name in batch.checks.flat_map(ListCheck.names) {
+  for name in check.names() {
     faults = by_row.filter(finding => finding.path == path + [:field(name.name)])
     is_blank_left_out = (name == optional_cell and faults.is_empty())
       or faults.any(finding => finding.reason is :missing)
-    filled = without_blanks(given, if is_blank_left_out { :leave_out } else { batch.blank_text })
+    filled = without_blanks(given, if is_blank_left_out { :leave_out } else { blank_text })
     if name == optional_cell and filled.get(name.name) is none | some(:null) {
       cells[name] = none
       continue
     }
 
     var aside = Found {}
-    field = model_field(filled, name.name, batch.cell, outer, path, edit aside)
+    field = model_field(filled, name.name, check.cell, outer, path, edit aside)
     if field.outcome is some(made) { cells[name] = made.map(spelling) }
-    is_reported = own.failures.any(finding => match finding.path.get(path.size) {
-      some(step) => step == :field(name.name)
-      none => finding.reason is :no_match(_)
-    })
-
-    if is_reported { aside.failures.clear() }
+    earlier = spread_out(own.failures)
+    aside.failures.retain(finding => earlier.all(other => other.path != finding.path))
     own.add(aside)
   }
 
@@ -541,7 +545,7 @@ fn spread_out(found: [Finding], start: [Step] = []) -> List<Finding> {
 }
 
 fn ListCheck.names(self) -> List<Name> {
-  match self {
+  match @kind {
     :key(first, some(second), _) => [first, second]
     :key(name, none, _) | :rule(name, _) => [name]
   }
@@ -867,19 +871,20 @@ fn any_batch(depth: Int, edit rng: random.Rng) -> Batch {
 
   Batch {
     row,
-    cell,
-    checks: List.filled_by(rng.below(4), _ => any_list_check(edit rng)),
+    checks: List.filled_by(rng.below(4), _ => any_list_check(cell, edit rng)),
     blank_text: BlankText.all[rng.below(2)],
   }
 }
 
-fn any_list_check(edit rng: random.Rng) -> ListCheck {
+fn any_list_check(take cell: Shape, edit rng: random.Rng) -> ListCheck {
   name = Name.all[rng.below(3)]
-  if rng.below(3) == 0 {
-    return :rule(name, if rng.below(2) == 0 { 0 } else { none })
+  kind: ListCheckKind = if rng.below(3) == 0 {
+    :rule(name, if rng.below(2) == 0 { 0 } else { none })
+  } else {
+    :key(name, Name.all.get(rng.below(6)), Name.all.get(rng.below(4)))
   }
 
-  :key(name, Name.all.get(rng.below(6)), Name.all.get(rng.below(4)))
+  ListCheck { kind, cell }
 }
 
 test "keys and rules across rows are the model's, in any order" (outside: Outside, seed: u64) {
@@ -903,8 +908,8 @@ test "a blank that the row's form leaves out is as if absent, to keys and column
 
   form = Shape.record(members, false, :leave_out)
   for row in [form, :either(:even, form), :both(form, form)] {
-    checks = List.filled_by(3, _ => any_list_check(edit rng))
-    shape = Shape.rows(Batch { row, cell, checks, blank_text: :keep })
+    checks = List.filled_by(3, _ => any_list_check(cell, edit rng))
+    shape = Shape.rows(Batch { row, checks, blank_text: :keep })
     blank = List.filled_by(max_rows, _ => input_for(form, edit rng))
     absent = blank.map(item => match item {
       :record(given) => Value.record(without_blanks(given, :leave_out))
@@ -913,6 +918,35 @@ test "a blank that the row's form leaves out is as if absent, to keys and column
 
     expect outcome(:list(blank), shape, :passed, :written)
       == outcome(:list(absent), shape, :passed, :written)
+  }
+}
+
+// Any two of these check some of the same parts of a value, and some different ones.
+fn partial_form(depth: Int, edit rng: random.Rng) -> Shape {
+  if depth == 0 { return :even }
+  match rng.below(8) {
+    0 => :either(partial_form(depth, edit rng), partial_form(depth, edit rng))
+    1 => :both(partial_form(depth, edit rng), partial_form(depth, edit rng))
+    2 => :dictionary(partial_form(depth - 1, edit rng))
+    else => {
+      names = Name.all.filter(_ => rng.below(3) > 0)
+      :record(names.map(name => required(name, partial_form(depth - 1, edit rng))), false, :keep)
+    }
+  }
+}
+
+fn required(name: Name, take shape: Shape) -> Check {
+  :member(Member { name, shape, is_optional: false })
+}
+
+test "keys that check other parts of a field than its row does lose no failure" (seed: u64) {
+  var rng = random.new(seed)
+  for _ in 0..5 {
+    depth = 1 + rng.below(2)
+    row = partial_form(depth + 1, edit rng)
+    checks = List.filled_by(3, _ => any_list_check(partial_form(depth, edit rng), edit rng))
+    shape = Shape.rows(Batch { row, checks, blank_text: :keep })
+    expect_as_modeled(input_for(shape, edit rng), shape, :passed)
   }
 }
 
