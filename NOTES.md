@@ -52,6 +52,9 @@
 23. Whatever the form, a blank counts as left out where a key or a column names its field as optional
     and the row's validator doesn't fault it. Where the row says that a blank `is required`, keys and
     columns lack that field too. Any other blank goes by the `blank_text` given to `rows`.
+24. What a key or a column finds is left out only if the row's validator, or an earlier key or column,
+    has a failure at that very path. One inside "matches no alternative" counts, at its full path.
+    The rest is reported after the row's own failures, and before its repeats.
 
 ## Other rules
 - Unknown fields are ignored unless the form refuses them.
@@ -84,11 +87,9 @@
 - If several records need a failed field outside the value, "a check couldn't run" is reported at
   one of them: the first by path, with names in byte order, whatever order the checks are in. It's
   never at a record that was only skipped in turn, and a rule's `at` doesn't move it.
-- If the check named for a key or for a rule across rows fails on a field that the row's own validator
-  didn't fault, that's reported once and the row is refused.
-- What a key or a column finds wrong with a field is left out if the row already has a failure at that
-  field, or matched no alternative. Otherwise it follows the row's own failures, before its repeats.
-  So checks of one field aren't independent: if two keys check it differently, the first to fail speaks.
+- A failure that only a key or a column finds refuses its row.
+- If one key or column names a field twice, the first check counts as an earlier one for rule 24.
+- A key's own "matches no alternative" is one failure at its own path, whatever it holds.
 - A row that isn't a record may pass, as a null one does with `optional`. It has no key, and a rule
   across rows is then skipped.
 - A rule across rows is given none for an optional field that's left out, and is given the fields of

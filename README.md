@@ -252,9 +252,11 @@ validator, so it can go to `run`, or to a list at any depth.
 
 A `pick` names a field and its check again, by `row.field(name, v)` or `row.optional(name, v)`. For
 several fields, zip them: `row => row.field("plate", Input.text).zip(row.field("well", Input.text))`.
-- That check runs again, so it shouldn't change anything. Its failure is reported only if the row has
-  none at that field yet, and didn't fail to match every alternative. If only some of a row's forms
-  have the field, name it with `optional`.
+- That check runs again, so it shouldn't change anything. If only some of a row's forms have the
+  field, name it with `optional`.
+- What it finds follows the row's own failures. A failure is left out only if the row's validator, or
+  an earlier key or column, has one at that very path. One inside `matches no alternative` counts, at
+  its full path.
 - A [blank](#empty-boxes) counts as left out if the row says that it `is required`, or if it's named
   with `optional` and the row's validator doesn't fault it. That holds for any form. Any other blank
   goes to the check, unless you give `rows` its own `blank_text: :leave_out`. Do that if a key or a
@@ -435,9 +437,8 @@ calls itself, or running out of memory. The laws about a form are about one leve
 field's validator as given, and leave out rules on a `zip`, and nested validators that need another
 field of the same form.
 
-The law on reordering doesn't hold for keys and columns. What one finds wrong with a field is left out
-if the row already has a failure anywhere inside that field, or matched no alternative. So a failure
-can be hidden, and their order can decide which ([REVIEWS.md](REVIEWS.md)).
+The law on reordering doesn't cover keys and columns. If two of them fail at the very same path, the
+one that you wrote first is reported.
 
 **Only tested:**
 - Reordering at several levels at once, inside `both`, or with what the laws about a form leave out.

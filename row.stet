@@ -122,26 +122,16 @@ fn Row.reject<E: Owned, T>(edit self, name: Str, take report: Invalid<E>) -> Fie
   field
 }
 
-// The row's validator has usually reported what's wrong with a field. If it hasn't, the failures
-// are kept, or a misspelled name would turn a key off without a word.
+// Keeps each of a field's failures, unless the row already has one at that very path.
 fn Row.report_once(edit self, name: Str, take failures: List<Failure<E>>) {
-  if failures.is_empty() or speaks_of<E>(@reported, name) or speaks_of<E>(@found, name) { return }
-  @found.append(failures)
-}
-
-// Says whether a row's failures already account for one of its fields. A row that matched no
-// alternative has its fields' failures inside that one.
-fn speaks_of<E: Owned>(failures: [Failure<E>], name: Str) -> Bool {
-  // A failure is never left out of a row that would then pass, or only say that it was skipped.
-  claim if result {
-    any failure in failures { not failure.is_skip() }
+  var faulted = PathSet()
+  for fault in faults_in<E>(name, @reported) + faults_in<E>(name, @found) {
+    faulted.add(fault.path)
   }
 
-  failures.any(failure => match failure.path {
-    [] => failure.reason is :no_match(_)
-    [:field(first), ..] => first == name and not failure.is_skip()
-    [:index(_), ..] => false
-  })
+  for failure in take failures {
+    if not faulted.has(failure.path) { @found.push(failure) }
+  }
 }
 
 // Returns the field that a picker chooses from a row, and any failures that are new.
@@ -166,12 +156,17 @@ spec fn Row.has_reported<E: Owned, T>(
   validator: Validator<T, E>,
   before: Row<E>,
 ) -> Bool {
-  is_new = not speaks_of<E>(before.reported, name) and not speaks_of<E>(before.found, name)
+  faults = faults_in<E>(name, before.reported) + faults_in<E>(name, before.found)
   blank_text = before.blank_text_for(name, is_optional: false)
   identical(self, Row { ..before, found: @found })
     and identical(
       account(@found),
       account(before.found)
-        + if is_new { field_failures<T, E>(@fields, name, blank_text, validator) } else { [] },
+        + at_new_paths<E>(field_failures<T, E>(@fields, name, blank_text, validator), faults),
     )
+}
+
+// Those of some failures that aren't at the path of an earlier one.
+spec fn at_new_paths<E: Owned>(found: Account<E>, earlier: [Fault]) -> Account<E> {
+  found.flat_map(entry => if earlier.any(fault => fault.path == entry.0) { [] } else { [entry] })
 }

@@ -15,6 +15,7 @@ import error
 import json
 import ./names { Names }
 import ./near
+import ./paths { PathSet }
 
 // The value that a validator is given. Its methods are the stock checks, and the calls that compose
 // validators. It carries E so that none of those calls needs a type argument.

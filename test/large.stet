@@ -101,6 +101,30 @@ fn confirm_large_key() {
   confirm(found.size == 2 * row_count, "a key with many failures")
 }
 
+// Counts the failures of one row, whose readings are checked by both the row and a column.
+fn count_bad_readings(take readings: Value, check: validate.Validator<Int, Problem>) -> Int {
+  one_row = Value.list([:record(Map.of_pairs([("readings", readings)]))])
+  found = failures(one_row, input => {
+    var rows = input.rows(row => row.tag("readings", check))
+    _ = rows.column(row => row.field("readings", check))
+    rows.finish()
+  })
+
+  found.size
+}
+
+fn count_readings(input: Input) -> Int { input.list(Input.int).size }
+
+fn confirm_large_column() {
+  readings = Value.list(List.filled(200_000, Value.null))
+  confirm(count_bad_readings(readings, count_readings) == 200_000, "a column with many failures")
+
+  // Reading this name for each failure would come to 2 TB.
+  named = Value.record(Map.of_pairs([("x".repeat(10_000_000), readings)]))
+  count = count_bad_readings(named, input => input.dictionary(count_readings).size)
+  confirm(count == 200_000, "a column with many failures under a long name")
+}
+
 // Returns the suggestion for each of a record's fields, from a form that asks for other names.
 fn suggestions(given: [Text], asked: [Text]) -> List<Text> {
   found = failures(:record(Map.of(given, name => (copy name, Value.null))), input => {
@@ -145,5 +169,6 @@ fn main() {
   confirm_wrong_codes()
   confirm_keys_and_totals()
   confirm_large_key()
+  confirm_large_column()
   confirm_suggestions()
 }
