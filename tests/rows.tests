@@ -28,6 +28,8 @@ fn check_sample(input: Input) -> Int {
   form.finish().get(id)
 }
 
+fn sample_or_null(input: Input) -> Int { input.optional(check_sample) else 0 }
+
 fn by_id(input: Input, row: Validator<Int, Problem>, max: Int = 100) -> Rows {
   var rows = input.rows(row, max: max)
   rows.key(id_of, at: "id")
@@ -182,11 +184,17 @@ test "it's also reported once if one key names the field twice" {
   expect lines == ["[0].code: is required"]
 }
 
-test "a row that may be null has no key" {
-  expect complaints(
-    "[null, null]",
-    input => by_id(input, row => row.optional(check_sample) else 0).finish(),
-  ).is_empty()
+test "a null row lacks a key's field, and has no key if that's optional" {
+  expect complaints("[null, null]", input => by_id(input, sample_or_null).finish())
+    == ["[0].id: is required", "[1].id: is required"]
+
+  lines = complaints("[null, null]", input => {
+    var rows = input.rows(sample_or_null)
+    rows.key(row => row.optional("id", Input.parse_int))
+    rows.finish()
+  })
+
+  expect lines.is_empty()
 }
 
 test "a float is a key by its bits, and adding zero makes the two zeros one" {
@@ -250,10 +258,11 @@ test "rules are given their columns in row order, and report in the order writte
 }
 
 test "a list whose rule was skipped hasn't passed, even if every row has" {
-  lines = complaints("[null]", input => {
-    var rows = input.rows(row => row.optional(check_sample))
+  limit = failed_field()
+  lines = complaints(`[{"id": 1, "mass": 1}]`, input => {
+    var rows = input.rows(check_sample)
     masses = rows.column(mass_of)
-    rows.rule(masses, _ => panic("was run"))
+    rows.rule_with(masses, limit, (_, _) => panic("was run"))
     rows.finish()
   })
 
@@ -444,4 +453,39 @@ test "matching no alternative hides only what one of them found" {
     == ["[0]: matches no alternative: ({bad_grams}; {bad_id}) or (ml: is required)"]
   expect complaints_of_either(["grams"], ["ml", "id"])
     == ["[0]: matches no alternative: ({bad_grams}) or (ml: is required; {bad_id})"]
+}
+
+fn nullable_with_required_mass(input: Input) -> Rows {
+  var rows = input.rows(sample_or_null)
+  masses = rows.column(mass_of)
+  rows.rule(masses, cells => check_total(cells, 100))
+  rows
+}
+
+test "a null row is named if a column requires a field of it" {
+  expect kept(`[{"id": 1, "mass": 1}, null]`, nullable_with_required_mass)
+    == :whole(["[1].mass: is required"])
+  expect kept(`[{"id": 1, "mass": 1}, 5]`, nullable_with_required_mass)
+    == :whole(["[1]: must be a record"])
+}
+
+fn nullable_with_optional_mass(input: Input) -> Rows {
+  var rows = input.rows(sample_or_null)
+  limit_optional_masses(edit rows)
+  rows
+}
+
+test "a null row has none in an optional column" {
+  expect kept(`[{"id": 1, "mass": 1}, null]`, nullable_with_optional_mass)
+    == :rows([(0, 1), (1, 0)], [])
+  expect kept(`[{"id": 1, "mass": 60}, null, {"id": 2, "mass": 60}]`, nullable_with_optional_mass)
+    == :whole(["too_heavy"])
+}
+
+test "a row that's a list lacks a key's field" {
+  lines = complaints(`[["S-1", 1], ["S-1", 2]]`, input => {
+    by_id(input, row => row.list(_ => 0).size).finish()
+  })
+
+  expect lines == ["[0].id: is required", "[1].id: is required"]
 }
