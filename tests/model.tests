@@ -251,7 +251,7 @@ data Found {
   skip_count: Int = 0,
   // The records that hold a check which was skipped for want of a field outside the value.
   stranded: List<List<Step>> = [],
-  // The lists that hold a rule which was skipped because a row isn't a record.
+  // The lists that hold a rule which was skipped because a row isn't a record, and didn't pass.
   unexplained: List<List<Step>> = [],
 }
 
@@ -440,14 +440,17 @@ fn model_rows(
   if items.size > max_rows { _ = refused(path, :too_many(max_rows), edit found) }
 
   var rows = List<Value?>(), picks = batch.checks.map(_ => List<Map<Name, Text?>>())
+  var lacks_a_record = false
   for index, item in items {
     here: List<Step> = path + [:index(index)]
     var own = Found {}
     made = model(item, batch.row, outer, here, edit own)
     by_row = spread_out(own.failures)
+    seen: Value = if made is none or item is :record(_) { item } else { :record(Map()) }
+    if seen is not :record(_) { lacks_a_record = true }
     for position, check in batch.checks {
       picks[position].push(
-        model_cells(item, check, batch.blank_text, by_row, outer, here, edit own)
+        model_cells(seen, check, batch.blank_text, by_row, outer, here, edit own)
       )
     }
 
@@ -489,10 +492,8 @@ fn model_rows(
     }
   }
 
-  // A row may pass without being a record, and then no failure lies behind the skip.
-  if of_rules.skip_count > 0 and items.any(item => item is not :record(_)) {
-    of_rules.unexplained.push(path)
-  }
+  // Such a row may only have been skipped, and then no failure lies behind this skip.
+  if of_rules.skip_count > 0 and lacks_a_record { of_rules.unexplained.push(path) }
 
   found.add(of_rules)
   Verdicts { rows, is_refused_whole: items.size > max_rows or of_rules != Found {} }
@@ -947,6 +948,16 @@ test "keys that check other parts of a field than its row does lose no failure" 
     checks = List.filled_by(3, _ => any_list_check(partial_form(depth, edit rng), edit rng))
     shape = Shape.rows(Batch { row, checks, blank_text: :keep })
     expect_as_modeled(input_for(shape, edit rng), shape, :passed)
+  }
+}
+
+test "if nothing outside has failed, a refused list names a real failure" (seed: u64) {
+  var rng = random.new(seed)
+  for row in [Shape.anything, :even, :list(:even), :optional(:record([], false, :keep))] {
+    checks = List.filled_by(2, _ => any_list_check(:even, edit rng))
+    shape = Shape.rows(Batch { row, checks, blank_text: :keep })
+    (_, found) = outcome(input_for(shape, edit rng), shape, :passed, :written)
+    expect found.all(finding => finding.reason is not :skipped(_))
   }
 }
 
