@@ -55,6 +55,8 @@
 24. What a key or a column finds is left out only if the row's validator, or an earlier key or column,
     has a failure at that very path. One inside "matches no alternative" counts, at its full path.
     The rest is reported after the row's own failures, and before its repeats.
+25. To keys and columns, a row that passed its own validator without being a record has every field
+    left out. One that didn't pass and isn't a record has no key, and rules across rows are skipped.
 
 ## Other rules
 - Unknown fields are ignored unless the form refuses them.
@@ -90,8 +92,6 @@
 - A failure that only a key or a column finds refuses its row.
 - If one key or column names a field twice, the first check counts as an earlier one for rule 24.
 - A key's own "matches no alternative" is one failure at its own path, whatever it holds.
-- A row that isn't a record may pass, as a null one does with `optional`. It has no key, and a rule
-  across rows is then skipped.
 - A rule across rows is given none for an optional field that's left out, and is given the fields of
   refused and repeated rows too.
 - A refused row keeps its key, so a later row that repeats it is refused too.

@@ -261,6 +261,8 @@ several fields, zip them: `row => row.field("plate", Input.text).zip(row.field("
   with `optional` and the row's validator doesn't fault it. That holds for any form. Any other blank
   goes to the check, unless you give `rows` its own `blank_text: :leave_out`. Do that if a key or a
   column requires a field that's optional in the form, or if a rule reports `at` an optional field.
+- A row that passed without being a record, as a null one may, has every field left out. So `field`
+  gives `is required` there, and `optional` gives none.
 - A row has a key if those fields passed and none was left out, even if the row is refused.
 - A key can be any owned type that a Map's key can, such as Text, so it can't be a Str or a float. For
   a float, have the check return `(number + 0.0).bits()`.

@@ -1,7 +1,8 @@
 // How a key or a column names the fields of a row, and checks them again.
 part of validate
 
-// A record that the row's own validator has already checked.
+// A row that its own validator has already checked. If it passed and isn't a record, it has no
+// fields.
 pub unique type Row<E: Owned> {
   fields: read Map<Text, Value>,
   blank_text: BlankText,
@@ -134,6 +135,8 @@ fn Row.report_once(edit self, name: Str, take failures: List<Failure<E>>) {
   }
 }
 
+const no_fields = Map<Text, Value>()
+
 // Returns the field that a picker chooses from a row, and any failures that are new.
 fn pick_from<T, F: Owned, E: Owned>(
   value: Value,
@@ -142,7 +145,12 @@ fn pick_from<T, F: Owned, E: Owned>(
   picker: Picker<F, E>,
 ) -> (Field<F>, List<Failure<E>>) {
   // Whether a row has to be a record is for its own validator to say.
-  :record(fields) = value else return (Field { value: none }, [])
+  fields = match value {
+    :record(given) => given
+    _ if checked.value is not none => no_fields
+    else => return (Field { value: none }, [])
+  }
+
   own = checked.failures[..checked.own_count]
   var row = Row<E> { fields, blank_text, own, reported: checked.failures }
   field = picker(edit row)
