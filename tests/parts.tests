@@ -1,4 +1,5 @@
 // A validator that calls itself, with a rule on the column that it calls itself through.
+import random
 import validate { Validator, Value }
 
 type Problem = too_heavy
@@ -62,4 +63,30 @@ test "the rule runs when a row's other fields are bad" {
     + "}]}"
   expect answer(Value.from_json(source), check_part)
     == :refused(["parts[0].mass: must be a whole number", "parts: too_heavy"])
+}
+
+// Mostly a good part, so that rules get to run at several levels.
+fn any_part(depth: Size, edit rng: random.Rng) -> Value {
+  if rng.below(30) == 0 { return [Value.null, :int(5)][rng.below(2)] }
+
+  var fields = Map<Text, Value>()
+  fields["mass"] = if rng.below(12) == 0 { :text("x") } else { :int([1, 1, 9, 60][rng.below(4)]) }
+  if rng.below(30) > 0 {
+    count = if depth == 0 { 0 } else { rng.below(4) }
+    fields["parts"] = :list(List.filled_by(count, _ => any_part(depth - 1, edit rng)))
+  }
+
+  :record(fields)
+}
+
+fn count_masses(part: Value) -> Int {
+  :record(fields) = part else return 0
+  1 + if fields.get("parts") is some(:list(parts)) { parts.sum(count_masses) } else { 0 }
+}
+
+test "in any tree, good or bad, each mass is checked once" (seed: u64) {
+  var rng = random.new(seed)
+  tree = any_part(each(1..=4), edit rng)
+  _ = answer(tree, check_part)
+  expect Scale.weigh.calls.size == count_masses(tree)
 }
