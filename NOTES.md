@@ -57,6 +57,8 @@
     The rest is reported after the row's own failures, and before its repeats.
 25. To keys and columns, a row that passed its own validator without being a record has every field
     left out. One that didn't pass and isn't a record has no key, and rules across rows are skipped.
+26. A column doesn't check a field again if its row shared it, so a validator that calls itself through
+    that field checks each part once.
 
 ## Other rules
 - Unknown fields are ignored unless the form refuses them.
@@ -94,4 +96,5 @@
 - A key's own "matches no alternative" is one failure at its own path, whatever it holds.
 - A rule across rows is given none for an optional field that's left out, and is given the fields of
   refused and repeated rows too.
+- `rows_with_column` gives the answers of `rows` and then `column`, so its column is earlier than any key.
 - A refused row keeps its key, so a later row that repeats it is refused too.

@@ -78,6 +78,7 @@ has to handle their failures itself.
 | `optional(v)` | Null as none, or what `v` accepts |
 | `list(v, min, max)` | A list of what `v` accepts |
 | `rows(v, min, max)` | The same, but starts a list that can have [keys and rules](#importing-a-batch) |
+| `rows_with_column(v, pick, min, max)` | The same, and returns a column too, whose field is [checked only once](#a-column-in-a-validator-that-calls-itself) |
 | `dictionary(v, min, max)` | A record with any names, as a Map |
 | `either(a, b)` | What `a` accepts, or if `a` refuses it, what `b` does. Nest it for more |
 | `tagged(name, v)` | A record whose field `name` says what form it takes. `match` on the result's `tag`, and give its `input()` to that form |
@@ -273,6 +274,61 @@ several fields, zip them: `row => row.field("plate", Input.text).zip(row.field("
 whole, with the ordinary report, if it isn't a list or has the wrong size, or if a rule across rows
 failed or was skipped. So above, one bad mass refuses the whole batch, since its total isn't known.
 
+### A column in a validator that calls itself
+`column` checks its field again, so if that field holds more rows of the same kind, the time doubles
+with each level. Start such a list with `rows_with_column`, and have the row's validator share the
+field that it has already checked. The answers are the same, and each part is checked once.
+
+```stet
+import forms/validate { Field, Value }
+
+type Problem = too_heavy
+type Input = validate.Input<Problem>
+
+// A part's value is its mass plus the values of its parts.
+fn check_part(input: Input, edit shared: Field<Int>?) -> Int {
+  var form = input.record()
+  mass = form.field("mass", cell => cell.int(0, 1_000))
+  parts = form.field("parts", check_parts)
+  shared = parts  // This comes before `finish`, so that the rule runs even if the mass is bad.
+
+  passed = form.finish()
+  passed.get(mass) + passed.get(parts)
+}
+
+fn check_parts(input: Input) -> Int {
+  var (rows, totals) = input.rows_with_column(check_part, row => row.field("parts", check_parts))
+  rows.rule(totals, cells => if cells.sum() > 100 { fail Problem.too_heavy })
+  rows.finish().sum()
+}
+
+// The outermost part isn't in a list, so no column needs its field.
+fn check_tree(input: Input) -> Int {
+  var unused: Field<Int>? = none
+  check_part(input, edit unused)
+}
+
+fn weigh(mass: Int, depth: Size) -> Text {
+  source = "\{\"mass\": {mass}, \"parts\": [".repeat(depth) + "]}".repeat(depth)
+  value = Value.from_json(source)
+  total = validate.run(value, check_tree) catch report { return "{report}" }
+  "{total}"
+}
+
+fn main() {
+  Console.print(weigh(mass: 1, depth: 50))
+  Console.print(weigh(mass: 101, depth: 3))
+}
+```
+It prints:
+
+    50
+    parts: too_heavy
+
+The `pick` should name the same field and check as the form does. It's used for a row that shares
+nothing, such as a null one or one whose tag is bad, and for one that passes though the field it
+shared didn't.
+
 ## Failures
 `run` fails with an `Invalid<E>`, whose `failures` is never empty. Each has a `path` of `:field(name)`
 and `:index(n)` steps, counted from 0, and a `reason`. That's `:custom(e)` for your own error, or a
@@ -296,10 +352,17 @@ passes, that's one `:no_match` failure. It holds a report for each, with paths t
 ## Large or untrusted input
 - Limit the size of the input itself. A `max` on a list doesn't limit the work or the failures, since
   every item is still checked.
-- In a validator that calls itself, choose between forms with `tagged`. If both sides of an `either` or
-  a `both` go into the same children, the time doubles with each level. Under 1 KB of JSON can then
-  take hours, well inside the default limit on depth. On bad input the memory doubles too: 18 levels,
-  under 400 bytes, took 192 MB. If no tag can choose, lower the limit on depth.
+- In a validator that calls itself, the time doubles with each level if two checks go into the same
+  children. Under 1 KB of JSON can then take hours, well inside the default limit on depth. If you
+  can't avoid that, lower the limit. It happens when they're checked by:
+  - both sides of an `either` or a `both`. Choose between forms with `tagged` instead. On bad input
+    the memory doubles too: 18 levels, under 400 bytes, took 192 MB.
+  - a row's validator and a `column`. Use [`rows_with_column`](#a-column-in-a-validator-that-calls-itself)
+    instead. That still doubles if the row doesn't share the field, or if you add a `column` on it.
+    To gather two such fields, share their `zip`.
+  - a row's validator and a `key`. Give the key a check that doesn't go into the children.
+  - a `tag` or `tagged` and then its form, or two `field` or `optional` calls with the same name.
+  - your own code twice, as when it gives one input to two validators, or a rule calls `run`.
 - `one_of` tries its choices in turn, so its time grows with their number. If that's too slow, look
   the text up in a Set, and fail with an error of your own.
 - Each unknown field that's refused is compared with each of the form's fields that was left out.
@@ -452,7 +515,7 @@ one that you wrote first is reported.
 
 tests/model.tests compares generated, nested validators with a plain model, and runs them in reverse
 and random orders. test/misuse.sh shows that a form or a list of rows which isn't finished doesn't
-compile, and test/readme.sh runs the four whole programs on this page.
+compile, and test/readme.sh runs the five whole programs on this page.
 
 **Checked at run time:** a validator that calls itself uses stack for each level of its input, and
 so do `Value.from_json` and printing a nested `:no_match`. So limit the depth of any Value that you

@@ -3,6 +3,8 @@ part of validate
 
 // Gathers the field that `picker` returns from every row, in order. The column has passed if that
 // field did in each row, whatever else failed or repeated.
+//
+// This checks the field again. If the validator calls itself through it, use `rows_with_column`.
 pub fn Rows.column<T, E: Owned, F: Owned>(edit self, picker: Picker<F, E>) -> Field<List<F>> {
   spec before = old self
 
@@ -27,6 +29,46 @@ pub fn Rows.column<T, E: Owned, F: Owned>(edit self, picker: Picker<F, E>) -> Fi
   }
 
   column
+}
+
+// A row's validator that hands one of its form's fields to a column, by assigning it to the second
+// parameter. If it does that before `finish`, the column has the field even if the row then fails.
+pub type SharingValidator<T, F, E: Owned> = fn(Input<E>, edit Field<F>?) -> T fails Invalid<E> | E
+
+// Like `rows` and then `column`, but doesn't check a field again if its row has shared it. In a
+// validator that calls itself through that field, a second check doubles the time at each level.
+//
+// `picker` is for rows that share nothing, such as a null one or one whose tag is bad.
+pub fn Input.rows_with_column<E: Owned, T, F: Owned>(
+  self,
+  row: SharingValidator<T, F, E>,
+  picker: Picker<F, E>,
+  min: Int = 0,
+  max: Int = Int.max_value(),
+  blank_text: BlankText = :keep,
+) -> (Rows<T, E>, Field<List<F>>) fails Invalid<E> {
+  claim succeeds == (@value is :list(_))
+  claim if fails report { report.says_only(:expected(:list)) }
+
+  var cells = List<Field<F>?>()
+  var rows = @rows<T>(min: min, max: max, blank_text: blank_text, input => {
+    cells.push(none)
+    row(input, edit cells[cells.size - 1])
+  })
+
+  var column = Field<List<F>> { value: some([]) }
+  for index in 0..rows.rows.size {
+    edit shared = cells.get(index) else panic("each row was checked once")
+    cell = match shared.take() {
+      // If the row passed and its field didn't, that field came from an alternative that failed.
+      some(field) if field.has_passed() or rows.rows[index].value is none => field
+      else => rows.pick<F>(index, picker)
+    }
+
+    column = with_cell<F>(column, cell)
+  }
+
+  (rows, column)
 }
 
 fn with_cell<F>(take column: Field<List<F>>, take cell: Field<F>) -> Field<List<F>> {

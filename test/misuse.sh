@@ -73,6 +73,13 @@ refuses "a list of rows that's never finished" not-finished '  _ = form.field("s
 
   form.finish().get(age)'
 
+refuses "one that came with a column" not-finished '  _ = form.field("scores", field => {
+    (rows, ids) = field.rows_with_column<Int, Int>((row, _) => row.int(), row => row.field("id", Input.int))
+    ids.has_passed()
+  })
+
+  form.finish().get(age)'
+
 refuses "clearing a form's failures" private-field '  form.failures.clear()
   form.finish().get(age)'
 
