@@ -1,4 +1,5 @@
 // Times suggestions on wide records, in a built program.
+import random
 import validate { Value }
 
 type Problem = unused
@@ -50,7 +51,55 @@ fn confirm_versioned_genes() {
   confirm(found.all(failure => failure.reason is :unknown_field(none)), "a versioned gene")
 }
 
+table Slip     | is_near: Bool {
+  miscase      | true
+  add          | true
+  drop         | true
+  replace      | true
+  swap         | true
+  swap_and_add | false
+}
+
+fn misspelled(name: Str, slip: Slip, edit rng: random.Rng) -> Text {
+  var chars = name.char_list()
+  at = rng.below(chars.size - 1)
+  match slip {
+    :miscase => {}
+    :add => chars.insert(at, '?')
+    :drop => _ = chars.remove(at)
+    :replace => chars[at] = '?'
+    :swap => chars.swap(at, at + 1)
+    :swap_and_add => {
+      chars.swap(at, at + 1)
+      chars.insert(at + 1, '?')
+    }
+  }
+
+  // This keeps it from being another of the form's names.
+  chars.map(char => "{char}").join("").upper_ascii()
+}
+
+fn letter(number: Int) -> Char { Char.of(u32(0x20000 + number)) else panic("no such letter") }
+
+// Comparing each pair of names would take about a minute for any one of these. Names that differ in
+// one letter of a large alphabet are all near one another, so they can't just be sorted into
+// groups.
+fn confirm_any_slip() {
+  var rng = random.new(1)
+  numbered = List.filled_by(40_000, n => "well_{n}_mass")
+  lettered = List.filled_by(40_000, n => "well_{letter(n)}_mass")
+  for asked in [numbered, lettered] {
+    for slip in Slip.all {
+      row = record(asked.map(name => misspelled(name, slip, edit rng)))
+      found = refuse_in_time([row], asked, slip.name)
+      is_suggested = found.all(failure => failure.reason is :unknown_field(some(_)))
+      confirm(is_suggested == slip.is_near, slip.name)
+    }
+  }
+}
+
 fn main() {
+  confirm_any_slip()
   confirm_versioned_genes()
   confirm_miscased_headings()
 }
