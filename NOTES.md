@@ -59,6 +59,7 @@
     left out. One that didn't pass and isn't a record has no key, and rules across rows are skipped.
 26. A column doesn't check a field again if its row shared it, so a validator that calls itself through
     that field checks each part once.
+27. The time for suggestions follows the sizes of the record and the form, and not their product.
 
 ## Other rules
 - Unknown fields are ignored unless the form refuses them.

@@ -365,7 +365,8 @@ passes, that's one `:no_match` failure. It holds a report for each, with paths t
   - your own code twice, as when it gives one input to two validators, or a rule calls `run`.
 - `one_of` tries its choices in turn, so its time grows with their number. If that's too slow, look
   the text up in a Set, and fail with an error of your own.
-- Each unknown field that's refused is compared with each of the form's fields that was left out.
+- The time for suggestions follows the sizes of the record and the form, and not their product. Many
+  names are looked up by hashes that aren't cryptographic. A collision costs only time.
 - `zip` and `passed.get` may copy a field's value, where `rule` only borrows it. So if each row needs
   a large field further out, give that field straight to `rule`, and zip the row's own.
 

@@ -204,7 +204,7 @@ pub fn Form.finish(take self) -> Passed<E> fails Invalid<E> {
   Form { fields, is_unknown, unknown_count, lacking, failures: found, .. } = take self
   var failures = found
   if unknown_count > 0 {
-    candidates = lacking.list()
+    finder = near.Finder(lacking.list(), unknown_count)
     for at in 0..fields.size {
       invariant identical(
         account(failures),
@@ -213,7 +213,7 @@ pub fn Form.finish(take self) -> Passed<E> fails Invalid<E> {
 
       if is_unknown[at] {
         name = fields.key_at(at)
-        reason = Reason<E>.unknown_field(near.nearest(name, candidates))
+        reason = Reason<E>.unknown_field(finder.nearest(name))
         failures.push(Failure { path: [Frozen.of(:field(name))], reason })
       }
     }

@@ -1,7 +1,9 @@
 // Finds the name that a misspelled one was meant to be.
 
-// Returns the best of the candidates that are near a name, if any are.
-pub fn nearest(name: Str, candidates: [Text]) -> Text? {
+part finder
+
+// Returns the best of the candidates that are near a name, if any are, by trying each one.
+fn nearest(name: Str, candidates: [Text]) -> Text? {
   claim result == suggestion(name, candidates)
 
   var best: Text? = none

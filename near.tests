@@ -1,3 +1,5 @@
+import random
+
 test "a name is near if only its case differs, or it's one edit away" {
   name = each("TARE_GRAMS", "tare_gram", "tare_gramss", "Tare_grans", "tare_grmas")
   expect is_near(name, "tare_grams") and is_near("tare_grams", name)
@@ -57,5 +59,22 @@ test "every pair of short names is near exactly if its edit distance is at most 
       expected = edit_distance(a.lower_ascii().char_list(), b.lower_ascii().char_list()) <= 1
       expect is_near(a, b) == expected and is_near(b, a) == expected
     }
+  }
+}
+
+test "an index suggests what a search does, and leads straight to a near name" (seed: u64) {
+  var rng = random.new(seed)
+  names = all_names(4)
+  candidates = List.filled_by(max_unindexed + 1, _ => copy names[rng.below(names.size)])
+  finder = Finder(candidates, names.size)
+  index = finder.index else panic("there are enough names for an index")
+  for _ in 0..50 {
+    name = names[rng.below(names.size)]
+    expect finder.nearest(name) == nearest(name, candidates)
+
+    // Only the empty name has no gap in common with itself.
+    if name.is_empty() { continue }
+    first = finder.candidates.find_where(candidate => is_near(name, candidate))
+    expect index.first_near(Hashes(name), candidates.size) == (first else candidates.size)
   }
 }

@@ -144,6 +144,10 @@ fn confirm_suggestions() {
   given = List.filled_by(field_count, n => "f{n}_{n}")
   asked = List.filled_by(100, n => "g{n}_{n}")
   confirm(suggestions(given, asked) == asked, "many unknown fields")
+
+  // Both sides are wide enough to be indexed.
+  found = suggestions(given + ["{long}ba"], asked + ["{long}ab"])
+  confirm(found == asked + ["{long}ab"], "two long names among many")
 }
 
 fn main() {

@@ -36,9 +36,11 @@ fn confirm(holds: Bool, what: Str) {
   if not holds { panic("wrong answer for {what}") }
 }
 
+fn absorbances(stem: Str) -> List<Text> { List.filled_by(901, n => "{stem}_{200 + n}") }
+
 fn confirm_miscased_headings() {
-  asked = List.filled_by(901, n => "absorbance_{200 + n}")
-  row = record(List.filled_by(901, n => "Absorbance_{200 + n}"))
+  asked = absorbances("absorbance")
+  row = record(absorbances("Absorbance"))
   found = refuse_in_time(List.filled(2_000, row), asked, "miscased headings")
   last = `[1999].Absorbance_1100: isn't a known field (did you mean "absorbance_1100"?)`
   confirm(found.size == 1_802_000 and "{found[found.size - 1]}" == last, "miscased headings")
@@ -98,7 +100,19 @@ fn confirm_any_slip() {
   }
 }
 
+fn confirm_different_slips() {
+  var rng = random.new(2)
+  asked = absorbances("absorbance")
+  rows = List.filled_by(2_000, _ => record(asked.map(name => misspelled(name, :add, edit rng))))
+  found = refuse_in_time(rows, asked, "other slips in each row")
+  confirm(
+    found.count(failure => failure.reason is :unknown_field(some(_))) == 1_802_000,
+    "other slips in each row",
+  )
+}
+
 fn main() {
+  confirm_different_slips()
   confirm_any_slip()
   confirm_versioned_genes()
   confirm_miscased_headings()
