@@ -1,4 +1,4 @@
-// Times suggestions on wide records, in a built program.
+// Times suggestions on wide records. test/wide.sh builds and runs it.
 import random
 import validate { Value }
 
