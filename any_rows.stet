@@ -1,10 +1,10 @@
 // Laws about a whole list of rows, from its start to its finish. This file is only here for its
 // proofs, and the package's users can't import it.
-import ./validate { Field, Input, Invalid, Rows, Sifted, Validator, Value }
+import ./validate { Field, Input, Invalid, Rows, Sifted, Value }
 
 pub data Problem { code: Int }
 
-type Check = Validator<Int, Problem>
+type Check = readonly fn(Input<Problem>) -> Int fails Invalid<Problem> | Problem
 type Test = fn(List<Int>, Int) fails Invalid<Problem> | Problem
 
 // An import whose rows have the key "id", with any checks of the row and of the id.
@@ -16,14 +16,17 @@ pub fn import_by_id(value: Value, check_row: Check, check_id: Check) -> Sifted<I
     result.accepted.size + result.refused.size == values.size
   }
 
-  // Nothing unchecked is imported, and no id is imported twice.
+  // Nothing is imported unchecked or without an id, and no id is imported twice.
   claim if succeeds and value is :list(values) {
     every row in result.accepted {
       may_import(values, row.index, row.value, check_row, check_id)
     }
   }
 
-  validate.keep_good_rows<Int, Problem>(value, input => rows_by_id(input, check_row, check_id))
+  validate.keep_good_rows<Int, Problem>(
+    value,
+    input => rows_by_id(input, check_row, check_id, row => row.field("id", check_id)),
+  )
 }
 
 spec fn may_import(
@@ -38,13 +41,16 @@ spec fn may_import(
   0 <= index < values.size
     and validate.run<Int, Problem>(values[index], check_row) returns checked
     and checked == made
-    and if id_of(values[index], check_id) is some(id) {
-      every earlier in 0..index { id_of(values[earlier], check_id) != id }
-    }
+    and id_of(values[index], check_row, check_id) is some(id)
+    and every earlier in 0..index { id_of(values[earlier], check_row, check_id) != id }
 }
 
-fn rows_by_id(input: Input<Problem>, check_row: Check, check_id: Check) -> Rows<Int, Problem>
-    fails Invalid<Problem> {
+fn rows_by_id(
+  input: Input<Problem>,
+  check_row: Check,
+  check_id: Check,
+  pick_id: validate.Picker<Int, Problem>,
+) -> Rows<Int, Problem> fails Invalid<Problem> {
   claim succeeds == (input.value is :list(_))
   claim if succeeds and input.value is :list(values) {
     result.is_sound()
@@ -55,13 +61,33 @@ fn rows_by_id(input: Input<Problem>, check_row: Check, check_id: Check) -> Rows<
   }
 
   var rows = input.rows(check_row)
-  rows.key(row => row.field("id", check_id))
+  spec before = rows
+  rows.key(pick_id)
+  prove if input.value is :list(values) {
+    every i, value in values {
+      before.keys<Int>(pick_id)[i] == id_of(value, check_row, check_id)
+    }
+  }
+
+  prove every i, made in before.passing() {
+    if made is not none and before.picked<Int>(i, pick_id).1.is_empty() {
+      before.keys<Int>(pick_id)[i] is not none
+    }
+  }
+
   rows
 }
 
-spec fn id_of(row: Value, check_id: Check) -> Int? {
+// A blank that its row says is required isn't an id.
+spec fn id_of(row: Value, check_row: Check, check_id: Check) -> Int? {
   :record(fields) = row else return none
   cell = try fields.get("id")
+  if validate.is_left_out(fields, "id", :leave_out)
+      and validate.run<Int, Problem>(row, check_row) fails report
+      and report.says_missing("id") {
+    return none
+  }
+
   if validate.run<Int, Problem>(cell, check_id) returns id { id } else { none }
 }
 
@@ -115,4 +141,26 @@ pub fn validate_both_ways(
     value,
     input => make_calls(input, min, max, blank_text, calls, check, test),
   ) catch _ {}
+}
+
+// A list whose rows may share any field at all with its column.
+pub fn validate_with_column(
+  input: Input<Problem>,
+  check_row: Check,
+  check_cell: Check,
+  field: Field<Int>?,
+  name: Text,
+  test: Test,
+) -> List<Int> fails Invalid<Problem> {
+  claim never panics
+
+  var (rows, column) = input.rows_with_column<Int, Int>(
+    (row, edit shared) => {
+      shared = field
+      check_row(row)
+    },
+    row => row.field(name, check_cell),
+  )
+  rows.rule(column, cells => test(cells, 0))
+  rows.finish()
 }

@@ -49,26 +49,49 @@ pub fn Input.rows_with_column<E: Owned, T, F: Owned>(
 ) -> (Rows<T, E>, Field<List<F>>) fails Invalid<E> {
   claim succeeds == (@value is :list(_))
   claim if fails report { report.says_only(:expected(:list)) }
+  claim if succeeds and @value is :list(values) {
+    identical(result.0.values, values[..])
+      and result.0.blank_text == blank_text
+      and identical(result.0.wrong_size, size_failures<E>(values.size, min, max))
+      and result.0.rule_failures.is_empty()
+      and are_rows_with_column<T, E, F>(result.0.rows, result.1, values, blank_text, row, picker)
+  }
 
-  var cells = List<Field<F>?>()
-  var rows = @rows<T>(min: min, max: max, blank_text: blank_text, input => {
-    cells.push(none)
-    row(input, edit cells[cells.size - 1])
-  })
+  :list(values) = @value else fail Invalid<E>.new(:expected(:list))
+  var rows = List<CheckedRow<T, E>>(), column = Field<List<F>> { value: some([]) }
+  for index, value in values {
+    invariant are_rows_with_column<T, E, F>(rows, column, values[..index], blank_text, row, picker)
 
-  var column = Field<List<F>> { value: some([]) }
-  for index in 0..rows.rows.size {
-    edit shared = cells.get(index) else panic("each row was checked once")
-    cell = match shared.take() {
-      // If the row passed and its field didn't, that field came from an alternative that failed.
-      some(field) if field.has_passed() or rows.rows[index].value is none => field
-      else => rows.pick<F>(index, picker)
-    }
-
+    (checked, cell) = check_row_and_cell<T, E, F>(value, blank_text, row, picker)
+    rows.push(checked)
     column = with_cell<F>(column, cell)
   }
 
-  (rows, column)
+  (Rows { values, blank_text, wrong_size: size_failures<E>(values.size, min, max), rows }, column)
+}
+
+fn check_row_and_cell<T, E: Owned, F: Owned>(
+  value: Value,
+  blank_text: BlankText,
+  row: SharingValidator<T, F, E>,
+  picker: Picker<F, E>,
+) -> (CheckedRow<T, E>, Field<F>) {
+  var shared: Field<F>? = none
+  var checked = {
+    made = reporting<T, E>(() => row(Input<E> { value }, edit shared))
+    CheckedRow<T, E> { value: some(made) }
+  } catch report {
+    failed_row<T, E>(report)
+  }
+
+  // If the row passed and its field didn't, that field came from an alternative that failed.
+  if take shared is some(cell) and (cell.has_passed() or checked.value is none) {
+    return (checked, cell)
+  }
+
+  (cell, found) = pick_from<T, F, E>(value, blank_text, checked, picker)
+  checked.failures.append(found)
+  (checked, cell)
 }
 
 fn with_cell<F>(take column: Field<List<F>>, take cell: Field<F>) -> Field<List<F>> {
@@ -121,6 +144,32 @@ spec fn Rows.is_column<T, E: Owned, F: Owned>(
       and every i in 0..count { identical(some(cells[i]), @picked<F>(i, picker).0.value) }
     none => any i in 0..count { @picked<F>(i, picker).0.value is none }
   }
+}
+
+// Says whether these are the checked rows, and their cells' values if those all passed.
+spec fn are_rows_with_column<T, E: Owned, F: Owned>(
+  rows: [CheckedRow<T, E>],
+  column: Field<List<F>>,
+  values: [Value],
+  blank_text: BlankText,
+  row: SharingValidator<T, F, E>,
+  picker: Picker<F, E>,
+) -> Bool {
+  rows.size == values.size
+    and (every i, value in values {
+      identical(rows[i], check_row_and_cell<T, E, F>(value, blank_text, row, picker).0)
+    })
+    and match column.value {
+      some(cells) => cells.size == values.size and every i, value in values {
+        identical(
+          some(cells[i]),
+          check_row_and_cell<T, E, F>(value, blank_text, row, picker).1.value,
+        )
+      }
+      none => any value in values {
+        check_row_and_cell<T, E, F>(value, blank_text, row, picker).1.value is none
+      }
+    }
 }
 
 // What a rule finds wrong, or a skip if it can't run.

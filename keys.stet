@@ -14,6 +14,10 @@ pub fn Rows.key<T, E: Owned, K: Key + Copy + Owned>(
 
   claim identical(self, Rows { ..old self, rows: @rows })
   claim every i in 0..@rows.size { @has_picked<K>(i, picker, before) }
+  claim every i, row in before.rows {
+    pick_from<T, K, E>(@values[i], @blank_text, row, picker) returns _
+  }
+
   claim every i, row in @rows {
     identical(
       row.repeats,
@@ -24,6 +28,10 @@ pub fn Rows.key<T, E: Owned, K: Key + Copy + Owned>(
   path: Steps = if at is some(name) { [Frozen.of(:field(name))] } else { [] }
   var first_rows = Map<K, Size>()
   for index in 0..@rows.size {
+    invariant every i in 0..index {
+      pick_from<T, K, E>(@values[i], @blank_text, before.rows[i], picker) returns _
+    }
+
     invariant every i in 0..index {
       if before.keys<K>(picker)[i] is some(seen) { first_rows.has(seen) }
     }

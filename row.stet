@@ -87,22 +87,30 @@ fn Row.blank_text_for(self, name: Str, is_optional: Bool) -> BlankText {
 data Fault { path: Steps, is_missing: Bool }
 
 // Returns the failures at or inside one field of a row, including those that a :no_match holds.
-// `start` leads from the row to where these failures' paths begin.
-fn faults_in<E: Owned>(
-  name: Str,
-  failures: [Failure<E>],
-  start: [Frozen<Step>] = [],
-) -> List<Fault> {
-  var faults = List<Fault>()
-  for failure in failures {
-    if failure.is_skip() or (start.is_empty() and leads_elsewhere(failure.path, name)) { continue }
-    path: Steps = start + failure.path
-    if failure.reason is :no_match(alternatives) {
-      for report in alternatives { faults.append(faults_in<E>(name, report.failures, path)) }
-    }
+// allow(may-not-terminate): Each pass takes one report, and adds only those that lie inside it.
+fn faults_in<E: Owned>(name: Str, failures: [Failure<E>]) -> List<Fault> {
+  // A failure is never left out of a row that would then pass, or only say that it was skipped.
+  claim result.is_empty() or any failure in failures { not failure.is_skip() }
 
-    if not path.is_empty() {
-      faults.push(Fault { path, is_missing: failure.reason is :missing })
+  if failures.all(Failure.is_skip) { return [] }  // So a good row allocates nothing.
+
+  // Each report that's left to read, with the path from the row to where its own paths begin.
+  var pending: List<(Steps, [Failure<E>])> = [([], failures)]
+  var faults = List<Fault>()
+  while pending.pop() is some((start, held)) {
+    for failure in held {
+      if failure.is_skip() or (start.is_empty() and leads_elsewhere(failure.path, name)) {
+        continue
+      }
+
+      path: Steps = start + failure.path
+      if failure.reason is :no_match(alternatives) {
+        for report in alternatives { pending.push((path, report.failures[..])) }
+      }
+
+      if not path.is_empty() {
+        faults.push(Fault { path, is_missing: failure.reason is :missing })
+      }
     }
   }
 
@@ -125,12 +133,33 @@ fn Row.reject<E: Owned, T>(edit self, name: Str, take report: Invalid<E>) -> Fie
 
 // Keeps each of a field's failures, unless the row already has one at that very path.
 fn Row.report_once(edit self, name: Str, take failures: List<Failure<E>>) {
+  claim @has_added(name, account(failures), old self)
+  claim failures.is_empty() or not @reported.is_empty() or not @found.is_empty()
+
+  spec before = self
+  spec given = failures
+  faults = faults_in<E>(name, @reported) + faults_in<E>(name, @found)
   var faulted = PathSet()
-  for fault in faults_in<E>(name, @reported) + faults_in<E>(name, @found) {
+  for at, fault in faults {
+    invariant every path: Steps {
+      faulted.holds(path) == faults[..at].any(other => other.path == path)
+    }
+
     faulted.add(fault.path)
   }
 
-  for failure in take failures {
+  for at, failure in take failures {
+    invariant every path: Steps {
+      faulted.holds(path) == faults.any(other => other.path == path)
+    }
+
+    invariant identical(self, Row { ..before, found: @found })
+    invariant identical(
+      account(@found),
+      account(before.found) + at_new_paths<E>(account(given[..at]), faults),
+    )
+    invariant @found.size >= before.found.size + if faults.is_empty() { at } else { 0 }
+
     if not faulted.has(failure.path) { @found.push(failure) }
   }
 }
@@ -164,17 +193,22 @@ spec fn Row.has_reported<E: Owned, T>(
   validator: Validator<T, E>,
   before: Row<E>,
 ) -> Bool {
-  faults = faults_in<E>(name, before.reported) + faults_in<E>(name, before.found)
   blank_text = before.blank_text_for(name, is_optional: false)
+  @has_added(name, field_failures<T, E>(@fields, name, blank_text, validator), before)
+}
+
+spec fn Row.has_added(self, name: Str, failures: Account<E>, before: Row<E>) -> Bool {
+  faults = faults_in<E>(name, before.reported) + faults_in<E>(name, before.found)
   identical(self, Row { ..before, found: @found })
-    and identical(
-      account(@found),
-      account(before.found)
-        + at_new_paths<E>(field_failures<T, E>(@fields, name, blank_text, validator), faults),
-    )
+    and identical(account(@found), account(before.found) + at_new_paths<E>(failures, faults))
 }
 
 // Those of some failures that aren't at the path of an earlier one.
 spec fn at_new_paths<E: Owned>(found: Account<E>, earlier: [Fault]) -> Account<E> {
   found.flat_map(entry => if earlier.any(fault => fault.path == entry.0) { [] } else { [entry] })
+}
+
+// Says whether a row's report has "is required" at one of its fields.
+internal spec fn Invalid.says_missing(self, name: Str) -> Bool {
+  any fault in faults_in<E>(name, @failures) { fault.is_missing and fault.path.size == 1 }
 }

@@ -57,11 +57,12 @@ fn check_row<T, E: Owned>(value: Value, validator: Validator<T, E>) -> CheckedRo
     result.failures.is_empty() and identical(result.value, some(run<T, E>(value, validator)))
   }
 
-  made = run<T, E>(value, validator) catch report {
-    return CheckedRow { value: none, own_count: report.failures.size, failures: report.failures }
-  }
-
+  made = run<T, E>(value, validator) catch report { return failed_row<T, E>(report) }
   CheckedRow { value: some(made) }
+}
+
+fn failed_row<T, E: Owned>(take report: Invalid<E>) -> CheckedRow<T, E> {
+  CheckedRow { value: none, own_count: report.failures.size, failures: report.failures }
 }
 
 // Checks some fields of one row again, and adds any new failures to that row's.
