@@ -45,6 +45,7 @@ spec fn may_import(
     and every earlier in 0..index { id_of(values[earlier], check_row, check_id) != id }
 }
 
+// The picker is a parameter so that a step can name it.
 fn rows_by_id(
   input: Input<Problem>,
   check_row: Check,
@@ -63,6 +64,8 @@ fn rows_by_id(
   var rows = input.rows(check_row)
   spec before = rows
   rows.key(pick_id)
+
+  // Each row's key is its id, and a row that has none doesn't go on passing.
   prove if input.value is :list(values) {
     every i, value in values {
       before.keys<Int>(pick_id)[i] == id_of(value, check_row, check_id)

@@ -41,9 +41,7 @@ pub fn Finder.new(take candidates: List<Text>, name_count: Int) -> Finder {
     }
   }
 
-  prove every name: Text { suggestion(name, sorted) == suggestion(name, given) } by {
-    same_suggestion(name, sorted, given)
-  }
+  prove every name: Text { suggestion(name, sorted) == suggestion(name, given) }
 
   Finder { candidates: sorted, index }
 }
@@ -56,9 +54,6 @@ pub fn Finder.nearest(self, name: Str) -> Text? {
   hashes = Hashes(name)
   end = @candidates.size
   first_same = earlier(end, index.cuts, hashes.cut(0))
-  prove every at in 0..first_same { spelling(@candidates[at]) != spelling(name) } by {
-    same_name_is_reached(index, spelling(@candidates[at]), at)
-  }
 
   for at in first_same..end {
     invariant every other in 0..at { spelling(@candidates[other]) != spelling(name) }
@@ -105,7 +100,6 @@ fn Index.first_near(self, hashes: Hashes, end: Size) -> Size {
 
   var first = end
   for at in 0..hashes.codes.size + 1 {
-    invariant first <= end
     invariant every done in 0..at { @has_no_edit_before(hashes.codes, done, first) }
 
     first = earlier(first, @gaps, hashes.cut(at))  // The name lacks a character.
@@ -135,7 +129,6 @@ type Hashes { codes: List<Int>, before: List<u64>, after: List<u64> }
 fn Hashes.new(name: Str) -> Hashes {
   claim result.codes == spelling(name)
 
-  proof starts_whole(name)
   codes = name.chars.map(char => Int(char.lower_ascii()))
   var before = List.filled(codes.size + 1, u64(0)), after = List.filled(codes.size + 1, u64(0))
   for at, code in codes {
@@ -258,11 +251,6 @@ proof fn still_covers(before: Index, after: Index, codes: [Int], position: Int) 
   claim after.covers(codes, position)
 }
 
-proof fn same_name_is_reached(index: Index, codes: [Int], position: Int) {
-  require index.covers(codes, position)
-  claim index.covers_at(codes, 0, position)
-}
-
 // The index never leads past a candidate that's one edit away, whatever collides.
 proof fn near_name_is_reached(
   index: Index,
@@ -277,8 +265,6 @@ proof fn near_name_is_reached(
 
   prove every at in 0..=min(name.size, candidate.size) { not has_edit_at(name, candidate, at) } by {
     edit_shares_a_split(name, candidate, at)
-    prove if at < candidate.size { index.covers_at(candidate, at + 1, position) }
-    prove index.covers_at(candidate, at, position) and index.has_no_edit_before(name, at, first)
   }
 }
 
@@ -288,14 +274,5 @@ proof fn edit_shares_a_split(a: [Int], b: [Int], at: Int) {
       or (at < b.size and cut_at(a, at) == gap_at(b, at))
       or (at < a.size and at < b.size and gap_at(a, at) == gap_at(b, at))
       or (at + 1 < a.size and at + 1 < b.size and swapped_at(a, at) == cut_at(b, at + 1))
-  }
-
-  if has_edit_at(a, b, at)
-      and at + 1 < min(a.size, b.size)
-      and a[at] == b[at + 1]
-      and a[at + 1] == b[at]
-      and a[at + 2..] == b[at + 2..] {
-    prove a[..at] + [a[at + 1]] == b[..at + 1]
-    prove [a[at]] + a[at + 2..] == b[at + 1..]
   }
 }

@@ -14,6 +14,8 @@ pub fn Rows.key<T, E: Owned, K: Key + Copy + Owned>(
 
   claim identical(self, Rows { ..old self, rows: @rows })
   claim every i in 0..@rows.size { @has_picked<K>(i, picker, before) }
+
+  // Without this, a caller's proof couldn't look inside `keys`.
   claim every i, row in before.rows {
     pick_from<T, K, E>(@values[i], @blank_text, row, picker) returns _
   }

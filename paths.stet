@@ -52,12 +52,7 @@ fn PathSet.number(edit self, path: [Frozen<Step>]) -> Size {
   claim @extends(old self)
 
   var number: Size = 0
-  for depth, step in path {
-    invariant number < @paths.size and @paths[number] == path[..depth]
-    invariant @extends(old self)
-
-    number = @follow(Link { parent: number, step }, depth)
-  }
+  for depth, step in path { number = @follow(Link { parent: number, step }, depth) }
 
   number
 }
@@ -86,12 +81,6 @@ fn PathSet.look_up(edit self, link: Link) -> Size {
   if @links.position(link) is some(at) { return at + 1 }
 
   spec path = @paths[link.parent] + [link.step]
-  prove every at, other in @links.keys() { @paths[at + 1] != path } by {
-    prove other != link
-    prove if @paths[at + 1] == path {
-      @paths[other.parent] == path[..path.size - 1] and other.step == path[path.size - 1]
-    }
-  }
 
   @links.add(link)
   @paths = proof_only(@paths + [path])
