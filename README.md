@@ -474,15 +474,18 @@ fields further out ([any_form.stet](any_form.stet), [any_order.stet](any_order.s
 
 A list with keys and rules, one call at a time:
 - `rows` checks the size and every row. `row.field` and `row.optional` pass exactly when a form's
-  would, with the same value.
-- A row never passes if a field that's named for a key or a column failed. It's proved that
-  `row.field` and `row.optional` note such a failure, unless the row has already failed. That it then
-  reaches the row's report is only tested, and so is that they get the `blank_text` given to `rows`.
+  would, with the same value. Which blanks they count as left out is only tested, and so is that a
+  row which passed without being a record has no fields.
+- `row.field` and `row.optional` note each of their failures, in order, unless one that they found in
+  the row has that very path. So a row never passes if such a field failed. Finding the row's
+  failures is only tested, and so is that what's noted reaches the report.
 - `key` gives one repeat to just those rows whose key an earlier row has, after their earlier repeats.
   It holds the first such row's index. A field that failed or was left out makes no key. A key or a
   column changes no row's value, and removes none of its failures.
 - A column has passed exactly if its field did in every row, and holds their values in order. A rule
   is run if what it needs has passed. Otherwise it's never run, and the list doesn't pass.
+- `rows_with_column` checks the size, and gathers a field of each row as a column does. That this is
+  the field the row shared, and that the answers are those of `rows` and `column`, is only tested.
 - `finish` passes exactly when the size is right, every row passed and repeats nothing, and every rule
   ran and passed. Skips aside, it reports a wrong size, each row's failures and then its repeats, and
   then the rules' failures.
@@ -491,7 +494,7 @@ A list with keys and rules, one call at a time:
   order. Either way, skips aside, it has the same failures as `finish`, in the same order.
 - For a whole call of `keep_good_rows`, with a required `id` as its one key and no rules or limits
   ([any_rows.stet](any_rows.stet)): as many rows come out as went in, and each accepted row passed its
-  check and has no earlier row's id.
+  check, has an id, and has no earlier row's id. A blank that its row says `is required` isn't an id.
 
 No call on an input, a form, a list of rows or a field panics, unless the code that you give it does
 ([proved.stet](proved.stet)). That's proved of each call for any inner validators, and of a whole
@@ -511,7 +514,8 @@ one that you wrote first is reported.
 - That a rule or a validator is called only once, and a blank field's validator not at all.
 - Which characters are blank.
 - Which record or list a skip is reported at.
-- Telling whether a row has already reported a field that a key or a column names.
+- How long anything takes. test/wide.sh times suggestions, and tests/parts.tests counts the checks of
+  nested parts.
 - Reading JSON, printing, and what a report costs.
 
 tests/model.tests compares generated, nested validators with a plain model, and runs them in reverse
