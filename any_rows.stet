@@ -1,14 +1,17 @@
 // Laws about a whole list of rows, from its start to its finish. This file is only here for its
 // proofs, and the package's users can't import it.
-import ./validate { Field, Input, Invalid, Rows, Sifted, Value }
+import ./validate { Field, Input, Invalid, Rows, Sifted, Validator, Value }
 
 pub data Problem { code: Int }
 
-type Check = readonly fn(Input<Problem>) -> Int fails Invalid<Problem> | Problem
+type Check = Validator<Int, Problem>
 type Test = fn(List<Int>, Int) fails Invalid<Problem> | Problem
 
+// One call is given this twice, which it can't be if it may edit what it captures.
+type IdCheck = readonly fn(Input<Problem>) -> Int fails Invalid<Problem> | Problem
+
 // An import whose rows have the key "id", with any checks of the row and of the id.
-pub fn import_by_id(value: Value, check_row: Check, check_id: Check) -> Sifted<Int, Problem>
+pub fn import_by_id(value: Value, check_row: Check, check_id: IdCheck) -> Sifted<Int, Problem>
     fails Invalid<Problem> {
   // Bad rows never cost the importer the good ones, and no row goes missing.
   claim succeeds == (value is :list(_))
@@ -34,7 +37,7 @@ spec fn may_import(
   index: Int,
   made: Int,
   check_row: Check,
-  check_id: Check,
+  check_id: IdCheck,
 ) -> Bool {
   opaque
 
@@ -49,7 +52,7 @@ spec fn may_import(
 fn rows_by_id(
   input: Input<Problem>,
   check_row: Check,
-  check_id: Check,
+  check_id: IdCheck,
   pick_id: validate.Picker<Int, Problem>,
 ) -> Rows<Int, Problem> fails Invalid<Problem> {
   claim succeeds == (input.value is :list(_))
@@ -82,7 +85,7 @@ fn rows_by_id(
 }
 
 // A blank that its row says is required isn't an id.
-spec fn id_of(row: Value, check_row: Check, check_id: Check) -> Int? {
+spec fn id_of(row: Value, check_row: Check, check_id: IdCheck) -> Int? {
   :record(fields) = row else return none
   cell = try fields.get("id")
   if validate.is_left_out(fields, "id", :leave_out)
