@@ -1,6 +1,6 @@
 #!/bin/sh
-# Runs the laboratory example on its own file, on one with no bad row, on a million rows, and on
-# half a million with a misspelled column.
+# Runs the laboratory example on its own file, on one with no bad row, on one with odd ids, on a
+# million rows, and on half a million with a misspelled column.
 set -eu
 
 folder="tmp/samples_$$"
@@ -29,6 +29,16 @@ END
 head -n 2 demo/samples/samples.csv > "$folder/good.csv"
 vet "$folder/good.csv" 0
 echo "1 sample ready to import" | diff - "$folder/printed"
+
+{
+  head -n 1 demo/samples/samples.csv
+  printf '%s\n' 'S-1,soil,2,1,7' 'S-1 ,soil,2,1,7' ',soil,2,1,'
+} > "$folder/odd_ids.csv"
+vet "$folder/odd_ids.csv" 1
+diff - "$folder/printed" <<END
+[2].id: must be text
+2 samples ready to import, 1 refused
+END
 
 awk 'BEGIN {
   print "id,material,gross_grams,tare_grams,ph"

@@ -1,7 +1,7 @@
 // Keys, rules across rows and keeping the good rows, as an importer of samples would use them.
 import validate { Field, Invalid, Row, Validator, Value }
 
-type Problem = too_heavy
+type Problem = too_heavy | mass_needed
 type Input = validate.Input<Problem>
 type Rows = validate.Rows<Int, Problem>
 
@@ -327,6 +327,25 @@ test "it's refused whole if a rule across rows failed or was skipped" {
     == :whole(["[1].mass: must be a whole number"])
 }
 
+test "the rows that are kept may break a rule that all of the rows met" {
+  source = `[{"id": 1, "mass": 90}, {"id": 1, "mass": -90}, {"id": 2, "mass": 90}]`
+  expect kept(source, input => {
+    var rows = by_id(input, row => check_numbers(row, ["id", "mass"]))
+    masses = rows.column(row => row.field("mass", Input.int))
+    rows.rule(masses, cells => check_total(cells, 100))
+    rows
+  }) == :rows([(0, 0), (2, 0)], [(1, ["[1].id: repeats [0]"])])
+}
+
+test "the repeats of two keys without a field to report at look alike" {
+  expect kept(`[{"id": 1, "mass": 1}, {"id": 1, "mass": 1}]`, input => {
+    var rows = input.rows(check_sample)
+    rows.key(id_of)
+    rows.key(mass_of)
+    rows
+  }) == :rows([(0, 1)], [(1, ["[1]: repeats [0]", "[1]: repeats [0]"])])
+}
+
 // Returns a field that failed in a record of its own.
 fn failed_field() -> Field<Int> {
   validate.run(Value.record(Map()), (input: Input) => {
@@ -402,6 +421,118 @@ test "a blank that the form keeps is a key only where the key requires it" {
 test "a blank that the row faults isn't left out" {
   expect kept_tubes(`[{"id": "a", "mass": " "}, {"id": "b", "mass": 101}]`, :keep)
     == :whole(["[0].mass: must be a whole number"])
+}
+
+// Soil has to have a mass, which is the row's value.
+fn check_weighed_soil(input: Input) -> Int {
+  var form = input.record(blank_text: :leave_out)
+  material = form.field("material", Input.text)
+  mass = form.optional("mass", Input.int)
+  form.rule(material, mass, at: "mass", (name, grams) => {
+    if name == "soil" and grams is none { fail Problem.mass_needed }
+  })
+
+  form.finish().get(mass) else 0
+}
+
+fn kept_weighed_soil(source: Str, list_blanks: validate.BlankText) -> Kept {
+  kept(source, input => {
+    var rows = input.rows(check_weighed_soil, blank_text: list_blanks)
+    limit_optional_masses(edit rows)
+    rows
+  })
+}
+
+test "a blank that the form's rule fails at is left out only if the list is told too" {
+  source = `[{"material": "soil", "mass": ""}, {"material": "water", "mass": 5}]`
+  expect kept_weighed_soil(source, :keep) == :whole(["[0].mass: mass_needed"])
+  expect kept_weighed_soil(source, :leave_out) == :rows([(1, 5)], [(0, ["[0].mass: mass_needed"])])
+}
+
+// The rows' form counts blank text as left out, and its barcode is optional.
+fn kept_by_barcode<K: Key + Copy + Owned>(
+  source: Str,
+  key: validate.Picker<K, Problem>,
+  list_blanks: validate.BlankText = :keep,
+) -> Kept {
+  kept(source, input => {
+    var rows = input.rows(blank_text: list_blanks, row => {
+      var form = row.record(blank_text: :leave_out)
+      _ = form.optional("barcode", Input.text)
+      _ = form.finish()
+      0
+    })
+
+    rows.key(key, at: "barcode")
+    rows
+  })
+}
+
+test "a blank that only a key requires is left out only if the list is told too" {
+  source = `[{"barcode": ""}, {"barcode": ""}]`
+  expect kept_by_barcode(source, row => row.field("barcode", Input.text))
+    == :rows([(0, 0)], [(1, ["[1].barcode: repeats [0]"])])
+  expect kept_by_barcode(source, row => row.field("barcode", Input.text), :leave_out)
+    == :rows([], [(0, ["[0].barcode: is required"]), (1, ["[1].barcode: is required"])])
+}
+
+test "null is a key if the key requires its field, and its check accepts null" {
+  source = `[{"barcode": null}, {"barcode": null}]`
+  expect kept_by_barcode(source, row => row.field("barcode", cell => cell.optional(Input.text)))
+    == :rows([(0, 0)], [(1, ["[1].barcode: repeats [0]"])])
+}
+
+test "a key on a misspelled optional field finds no repeats" {
+  source = `[{"barcode": "a"}, {"barcode": "a"}]`
+  expect kept_by_barcode(source, row => row.optional("barcod", Input.text))
+    == :rows([(0, 0), (1, 0)], [])
+}
+
+fn check_note(input: Input, blank_text: validate.BlankText, edit shared: Field<Text?>?) -> Int {
+  var form = input.record(blank_text: blank_text)
+  shared = form.optional("note", Input.text)
+  _ = form.finish()
+  0
+}
+
+fn note_of(edit row: Row<Problem>) -> Field<Text?> { row.optional("note", Input.text) }
+
+// Returns what a rule is given for a blank note and a filled one, in two rows that both pass.
+fn notes_given(
+  is_shared: Bool,
+  form_blanks: validate.BlankText,
+  list_blanks: validate.BlankText,
+) -> List<Text?> {
+  var given = List<Text?>()
+  expect kept(`[{"note": ""}, {"note": "a"}]`, input => {
+    if is_shared {
+      var (rows, notes) = input.rows_with_column<Int, Text?>(
+        (row, edit shared) => check_note(row, form_blanks, edit shared),
+        note_of,
+        blank_text: list_blanks,
+      )
+      rows.rule(notes, cells => given.extend(cells))
+      return rows
+    }
+
+    var rows = input.rows(blank_text: list_blanks, row => {
+      var unused: Field<Text?>? = none
+      check_note(row, form_blanks, edit unused)
+    })
+
+    notes = rows.column(note_of)
+    rows.rule(notes, cells => given.extend(cells))
+    rows
+  }) == :rows([(0, 0), (1, 0)], [])
+
+  given
+}
+
+test "a shared field is what the row's form made of it, whatever the list is told" {
+  list_blanks = each(validate.BlankText.all)
+  expect notes_given(is_shared: false, form_blanks: :keep, list_blanks) == [none, "a"]
+  expect notes_given(is_shared: true, form_blanks: :keep, list_blanks) == ["", "a"]
+  expect notes_given(each(false, true), form_blanks: :leave_out, list_blanks) == [none, "a"]
 }
 
 // The row checks only the site's depth, and there's a key on each of these other fields of it.
