@@ -79,7 +79,7 @@ fn check_row_and_cell<T, E: Owned, F: Owned>(
   var shared: Field<F>? = none
   var checked = {
     made = reporting<T, E>(() => row(Input<E> { value }, edit shared))
-    CheckedRow<T, E> { value: some(made) }
+    CheckedRow<T, E> { value: some(made), failures: RowFailures {} }
   } catch report {
     failed_row<T, E>(report)
   }
@@ -90,7 +90,7 @@ fn check_row_and_cell<T, E: Owned, F: Owned>(
   }
 
   (cell, found) = pick_from<T, F, E>(value, blank_text, checked, picker)
-  checked.failures.append(found)
+  checked.failures.all.append(found)
   (checked, cell)
 }
 

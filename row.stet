@@ -1,15 +1,14 @@
 // How a key or a column names the fields of a row, and checks them again.
 part of validate
 
-// A row that its own validator has already checked. If it passed and isn't a record, it has no
+// A row that its validator has already checked. If it passed and isn't a record, it has no
 // fields.
 pub unique type Row<E: Owned> {
   fields: read Map<Text, Value>,
   blank_text: BlankText,
-  // The failures from the row's validator.
-  own: [Failure<E>],
-  // All of the row's failures so far, and those that only this key or column has found.
-  reported: [Failure<E>],
+  // This is only borrowed, so that no picker can remove a failure.
+  failures: read RowFailures<E>,
+  // What this key or column has found, which joins `failures` when its picker returns.
   found: List<Failure<E>> = [],
 }
 
@@ -28,7 +27,7 @@ pub fn Row.field<E: Owned, T>(edit self, name: Str, validator: Validator<T, E>) 
   claim @has_reported<T>(name, validator, old self)
 
   // A row never passes with a field that didn't.
-  claim result.has_passed() or not @reported.is_empty() or not @found.is_empty()
+  claim result.has_passed() or not @failures.all.is_empty() or not @found.is_empty()
 
   value = @fields.get(name) else return @reject<T>(name, Invalid<E>.new(:missing))
   if is_blank(value) and @blank_text_for(name, is_optional: false) == :leave_out {
@@ -73,7 +72,7 @@ pub fn Row.optional<E: Owned, T>(edit self, name: Str, validator: Validator<T, E
 // Says what to make of a blank in one field. The row's form can't be seen from here, so this goes
 // by what the row's validator said of that field.
 fn Row.blank_text_for(self, name: Str, is_optional: Bool) -> BlankText {
-  faults = faults_in<E>(name, @own)
+  faults = faults_in<E>(name, @failures.by_validator())
   is_lacking = if faults.is_empty() {
     is_optional
   } else {
@@ -83,85 +82,10 @@ fn Row.blank_text_for(self, name: Str, is_optional: Bool) -> BlankText {
   if is_lacking { :leave_out } else { @blank_text }
 }
 
-// A failure's full path from its row, and whether it's "is required".
-data Fault { path: Steps, is_missing: Bool }
-
-// Returns the failures at or inside one field of a row, including those that a :no_match holds.
-// allow(may-not-terminate): Each pass takes one report, and adds only those that lie inside it.
-fn faults_in<E: Owned>(name: Str, failures: [Failure<E>]) -> List<Fault> {
-  // A failure is never left out of a row that would then pass, or only say that it was skipped.
-  claim result.is_empty() or any failure in failures { not failure.is_skip() }
-
-  if failures.all(Failure.is_skip) { return [] }  // So a good row allocates nothing.
-
-  // Each report that's left to read, with the path from the row to where its own paths begin.
-  var pending: List<(Steps, [Failure<E>])> = [([], failures)]
-  var faults = List<Fault>()
-  while pending.pop() is some((start, held)) {
-    for failure in held {
-      if failure.is_skip() or (start.is_empty() and leads_elsewhere(failure.path, name)) {
-        continue
-      }
-
-      path: Steps = start + failure.path
-      if failure.reason is :no_match(alternatives) {
-        for report in alternatives { pending.push((path, report.failures[..])) }
-      }
-
-      if not path.is_empty() {
-        faults.push(Fault { path, is_missing: failure.reason is :missing })
-      }
-    }
-  }
-
-  faults
-}
-
-fn leads_elsewhere(path: [Frozen<Step>], name: Str) -> Bool {
-  match path {
-    [] => false
-    [:field(first), ..] => first != name
-    [:index(_), ..] => true
-  }
-}
-
 fn Row.reject<E: Owned, T>(edit self, name: Str, take report: Invalid<E>) -> Field<T> {
   field = failed_field<T, E>(report)
-  @report_once(name, report.under(:field(name)).failures)
+  @failures.collect_new(name, report.under(:field(name)).failures, edit @found)
   field
-}
-
-// Keeps each of a field's failures, unless the row already has one at that very path.
-fn Row.report_once(edit self, name: Str, take failures: List<Failure<E>>) {
-  claim @has_added(name, account(failures), old self)
-  claim failures.is_empty() or not @reported.is_empty() or not @found.is_empty()
-
-  spec before = self
-  spec given = failures
-  faults = faults_in<E>(name, @reported) + faults_in<E>(name, @found)
-  var faulted = PathSet()
-  for at, fault in faults {
-    invariant every path: Steps {
-      faulted.holds(path) == faults[..at].any(other => other.path == path)
-    }
-
-    faulted.add(fault.path)
-  }
-
-  for at, failure in take failures {
-    invariant every path: Steps {
-      faulted.holds(path) == faults.any(other => other.path == path)
-    }
-
-    invariant identical(self, Row { ..before, found: @found })
-    invariant identical(
-      account(@found),
-      account(before.found) + at_new_paths<E>(account(given[..at]), faults),
-    )
-    invariant @found.size >= before.found.size + if faults.is_empty() { at } else { 0 }
-
-    if not faulted.has(failure.path) { @found.push(failure) }
-  }
 }
 
 const no_fields = Map<Text, Value>()
@@ -173,15 +97,14 @@ fn pick_from<T, F: Owned, E: Owned>(
   checked: CheckedRow<T, E>,
   picker: Picker<F, E>,
 ) -> (Field<F>, List<Failure<E>>) {
-  // Whether a row has to be a record is for its own validator to say.
+  // Whether a row has to be a record is for its validator to say.
   fields = match value {
     :record(given) => given
     _ if checked.value is not none => no_fields
     else => return (Field { value: none }, [])
   }
 
-  own = checked.failures[..checked.own_count]
-  var row = Row<E> { fields, blank_text, own, reported: checked.failures }
+  var row = Row<E> { fields, blank_text, failures: checked.failures }
   field = picker(edit row)
   (field, take row.found)
 }
@@ -194,21 +117,7 @@ spec fn Row.has_reported<E: Owned, T>(
   before: Row<E>,
 ) -> Bool {
   blank_text = before.blank_text_for(name, is_optional: false)
-  @has_added(name, field_failures<T, E>(@fields, name, blank_text, validator), before)
-}
-
-spec fn Row.has_added(self, name: Str, failures: Account<E>, before: Row<E>) -> Bool {
-  faults = faults_in<E>(name, before.reported) + faults_in<E>(name, before.found)
+  failures = field_failures<T, E>(@fields, name, blank_text, validator)
   identical(self, Row { ..before, found: @found })
-    and identical(account(@found), account(before.found) + at_new_paths<E>(failures, faults))
-}
-
-// Those of some failures that aren't at the path of an earlier one.
-spec fn at_new_paths<E: Owned>(found: Account<E>, earlier: [Fault]) -> Account<E> {
-  found.flat_map(entry => if earlier.any(fault => fault.path == entry.0) { [] } else { [entry] })
-}
-
-// Says whether a row's report has "is required" at one of its fields.
-internal spec fn Invalid.says_missing(self, name: Str) -> Bool {
-  any fault in faults_in<E>(name, @failures) { fault.is_missing and fault.path.size == 1 }
+    and before.failures.has_collected(name, failures, before.found, @found)
 }

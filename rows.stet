@@ -17,13 +17,8 @@ pub unique type Rows<T, E: Owned> {
 } where rows.size == values.size must finish
 
 // What's known of one row. The paths start at the row.
-type CheckedRow<T, E: Owned> {
-  value: T?,
-  failures: List<Failure<E>> = [],
-  // How many of those came from the row's validator. Keys and columns found the rest.
-  own_count: Size = 0,
-  repeats: List<Failure<E>> = [],
-} where own_count <= failures.size and (value is not none or own_count > 0)
+type CheckedRow<T, E: Owned> { value: T?, failures: RowFailures<E>, repeats: List<Failure<E>> = [] }
+  where value is not none or failures.validator_count > 0
 
 // Checks a list's size and each of its rows, as `list` does, and leaves it open for keys and rules.
 // With `blank_text: :leave_out`, those count every blank as left out, whatever its row says of it.
@@ -50,19 +45,20 @@ pub fn Input.rows<E: Owned, T>(
 }
 
 fn check_row<T, E: Owned>(value: Value, validator: Validator<T, E>) -> CheckedRow<T, E> {
-  claim result.repeats.is_empty() and result.own_count == result.failures.size
+  claim result.repeats.is_empty() and result.failures.validator_count == result.failures.all.size
   claim if run<T, E>(value, validator) fails report {
-    identical(result.failures, report.failures)
+    identical(result.failures.all, report.failures)
   } else {
-    result.failures.is_empty() and identical(result.value, some(run<T, E>(value, validator)))
+    result.failures.all.is_empty() and identical(result.value, some(run<T, E>(value, validator)))
   }
 
   made = run<T, E>(value, validator) catch report { return failed_row<T, E>(report) }
-  CheckedRow { value: some(made) }
+  CheckedRow { value: some(made), failures: RowFailures {} }
 }
 
 fn failed_row<T, E: Owned>(take report: Invalid<E>) -> CheckedRow<T, E> {
-  CheckedRow { value: none, own_count: report.failures.size, failures: report.failures }
+  failures = RowFailures<E> { validator_count: report.failures.size, all: report.failures }
+  CheckedRow { value: none, failures }
 }
 
 // Checks some fields of one row again, and adds any new failures to that row's.
@@ -75,7 +71,7 @@ fn Rows.pick<T, E: Owned, F: Owned>(edit self, index: Size, picker: Picker<F, E>
   claim every i, row in old @rows { i == index or identical(@rows[i], row) }
 
   (field, found) = pick_from<T, F, E>(@values[index], @blank_text, @rows[index], picker)
-  @rows[index].failures.append(found)
+  @rows[index].failures.all.append(found)
   field
 }
 
@@ -121,8 +117,8 @@ fn CheckedRow.finish(take self, index: Size) -> T fails Invalid<E> {
     identical(without_skips(account(report.failures)), @account_at(index))
   }
 
-  CheckedRow { value, failures: own, own_count: _, repeats } = take self
-  var failures = own
+  CheckedRow { value, failures: RowFailures { all, .. }, repeats } = take self
+  var failures = all
   failures.append(repeats)
   if failures.is_empty() { return (take value) else never }
 
@@ -148,11 +144,11 @@ spec fn Rows.is_reported_by(self, report: Invalid<E>) -> Bool {
   )
 }
 
-spec fn CheckedRow.has_passed(self) -> Bool { @failures.is_empty() and @repeats.is_empty() }
+spec fn CheckedRow.has_passed(self) -> Bool { @failures.all.is_empty() and @repeats.is_empty() }
 
-// Skips aside, a row's own failures and then its repeats, under its index.
+// Skips aside, a row's failures and then its repeats, under its index.
 spec fn CheckedRow.account_at(self, index: Size) -> Account<E> {
-  account_under([Frozen.of(:index(index))], real_failures(@failures + @repeats))
+  account_under([Frozen.of(:index(index))], real_failures(@failures.all + @repeats))
 }
 
 spec fn row_failures<T, E: Owned>(rows: [CheckedRow<T, E>]) -> Account<E> {
@@ -171,7 +167,7 @@ internal spec fn Rows.picked<T, E: Owned, F: Owned>(
   pick_from<T, F, E>(@values[index], @blank_text, @rows[index], picker)
 }
 
-// Says whether a row has its value and its own failures from before, and then just the picker's.
+// Says whether a row has its value and its failures from before, and then just the picker's.
 spec fn Rows.has_picked<T, E: Owned, F: Owned>(
   self,
   index: Int,
@@ -181,8 +177,8 @@ spec fn Rows.has_picked<T, E: Owned, F: Owned>(
   @rows.get(index) is some(row)
     and before.rows.get(index) is some(was)
     and identical(row.value, was.value)
-    and row.own_count == was.own_count
-    and identical(row.failures, was.failures + before.picked<F>(index, picker).1)
+    and row.failures.validator_count == was.failures.validator_count
+    and identical(row.failures.all, was.failures.all + before.picked<F>(index, picker).1)
 }
 
 // Each row's value, if it has passed so far. This lets the law in any_rows.stet see them.

@@ -9,7 +9,7 @@ pub module
 must only panic explicitly
 
 part value, report, scalars, collections, form, rules, alternatives, together
-part rows, row, keys, columns, good_rows
+part rows, row, row_failures, faults, keys, columns, good_rows
 
 import error
 import json
