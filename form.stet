@@ -26,10 +26,6 @@ pub unique type Form<E: Owned> {
 
 pub type UnknownFields = ignore | refuse
 
-// What a form makes of blank text in one of its own fields, which is how a browser sends an empty
-// box.
-pub type BlankText = keep | leave_out
-
 // What came of checking a field. Its value can't be had until the whole form has passed.
 pub type Field<T> {
   value: T?,
@@ -137,18 +133,6 @@ pub fn Form.optional<E: Owned, T>(edit self, name: Str, validator: Validator<T, 
   @field<T?>(name, input => input.optional<T>(validator))
 }
 
-// Returns a field's value, unless it counts as left out.
-fn find_field(fields: Map<Text, Value>, name: Str, blank_text: BlankText) -> read Value? {
-  from fields
-
-  value = try fields.get(name)
-  if blank_text == :leave_out and is_blank(value) { return none }
-  value
-}
-
-// This trims as `parse_int` does. `Str.is_blank` would count Unicode's spaces too.
-fn is_blank(value: Value) -> Bool { value is :text(text) and text.trim().is_empty() }
-
 fn Form.mark_known(edit self, name: Str) {
   if @unknown_count > 0 and @fields.position(name) is some(at) and @is_unknown[at] {
     @is_unknown[at] = false
@@ -239,17 +223,6 @@ pub fn Passed.get<E: Owned, T>(self, take field: Field<T>) -> T fails Invalid<E>
 
   (take field.value) else fail Invalid<E>.new(:skipped(field.distance))
 }
-
-// Says whether a field is absent, or is a blank that counts as left out.
-internal spec fn is_left_out(fields: Map<Text, Value>, name: Str, blank_text: BlankText) -> Bool {
-  match fields.get(name) {
-    none => true
-    some(:text(text)) => blank_text == :leave_out and text.trim() == ""
-    some(_) => false
-  }
-}
-
-spec fn Form.lacks(self, name: Str) -> Bool { is_left_out(@fields, name, @blank_text) }
 
 spec fn field_failures<T, E: Owned>(
   fields: Map<Text, Value>,

@@ -18,8 +18,7 @@ pub type Picker<F, E: Owned> = fn(edit Row<E>) -> Field<F>
 // Checks a field that has to be there, as a form does.
 pub fn Row.field<E: Owned, T>(edit self, name: Str, validator: Validator<T, E>) -> Field<T> {
   claim result.has_passed()
-    == (not is_left_out(@fields, name, @blank_text_for(name, is_optional: false))
-      and run<T, E>(@fields[name], validator) succeeds)
+    == (not @lacks(name, is_optional: false) and run<T, E>(@fields[name], validator) succeeds)
   claim if result.value is some(made) {
     identical(made, run<T, E>(@fields[name], validator)) and not result.has_gap
   }
@@ -30,7 +29,7 @@ pub fn Row.field<E: Owned, T>(edit self, name: Str, validator: Validator<T, E>) 
   claim result.has_passed() or not @failures.all.is_empty() or not @found.is_empty()
 
   value = @fields.get(name) else return @reject<T>(name, Invalid<E>.new(:missing))
-  if is_blank(value) and @blank_text_for(name, is_optional: false) == :leave_out {
+  if is_blank(value) and @leaves_out_blank(name, is_optional: false) {
     return @reject<T>(name, Invalid<E>.new(:missing))
   }
 
@@ -41,8 +40,7 @@ pub fn Row.field<E: Owned, T>(edit self, name: Str, validator: Validator<T, E>) 
 // Checks a field that may be left out or null. It passes as none then, and makes no key. So does a
 // blank that the row's validator doesn't fault.
 pub fn Row.optional<E: Owned, T>(edit self, name: Str, validator: Validator<T, E>) -> Field<T?> {
-  spec blank_text = (old self).blank_text_for(name, is_optional: true)
-  spec is_absent = is_left_out(old @fields, name, blank_text) or (old @fields)[name] is :null
+  spec is_absent = (old self).lacks(name, is_optional: true) or (old @fields)[name] is :null
 
   claim result.has_passed() == (is_absent or run<T, E>(@fields[name], validator) succeeds)
   claim if result.value is some(made) {
@@ -63,23 +61,10 @@ pub fn Row.optional<E: Owned, T>(edit self, name: Str, validator: Validator<T, E
   gap = Field<T?> { value: some(none), has_gap: true }
   value = @fields.get(name) else return gap
   if value is :null { return gap }
-  if is_blank(value) and @blank_text_for(name, is_optional: true) == :leave_out { return gap }
+  if is_blank(value) and @leaves_out_blank(name, is_optional: true) { return gap }
 
   made = run<T, E>(value, validator) catch report { return @reject<T?>(name, report) }
   Field { value: some(some(made)) }
-}
-
-// Says what to make of a blank in one field. The row's form can't be seen from here, so this goes
-// by what the row's validator said of that field.
-fn Row.blank_text_for(self, name: Str, is_optional: Bool) -> BlankText {
-  faults = faults_in<E>(name, @failures.by_validator())
-  is_lacking = if faults.is_empty() {
-    is_optional
-  } else {
-    faults.any(fault => fault.is_missing and fault.path.size == 1)
-  }
-
-  if is_lacking { :leave_out } else { @blank_text }
 }
 
 fn Row.reject<E: Owned, T>(edit self, name: Str, take report: Invalid<E>) -> Field<T> {
@@ -116,7 +101,12 @@ spec fn Row.has_reported<E: Owned, T>(
   validator: Validator<T, E>,
   before: Row<E>,
 ) -> Bool {
-  blank_text = before.blank_text_for(name, is_optional: false)
+  blank_text = if before.leaves_out_blank(name, is_optional: false) {
+    BlankText.leave_out
+  } else {
+    :keep
+  }
+
   failures = field_failures<T, E>(@fields, name, blank_text, validator)
   identical(self, Row { ..before, found: @found })
     and before.failures.has_collected(name, failures, before.found, @found)

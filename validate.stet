@@ -8,7 +8,7 @@ pub module
 
 must only panic explicitly
 
-part value, report, scalars, collections, form, rules, alternatives, together
+part value, report, scalars, collections, form, blanks, rules, alternatives, together
 part rows, row, row_failures, faults, keys, columns, good_rows
 
 import error
