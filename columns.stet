@@ -31,69 +31,6 @@ pub fn Rows.column<T, E: Owned, F: Owned>(edit self, picker: Picker<F, E>) -> Fi
   column
 }
 
-// A row's validator that hands one of its form's fields to a column, by assigning it to the second
-// parameter. If it does that before `finish`, the column has the field even if the row then fails.
-pub type SharingValidator<T, F, E: Owned> = fn(Input<E>, edit Field<F>?) -> T fails Invalid<E> | E
-
-// Like `rows` and then `column`, but doesn't check a field again if its row has shared it. In a
-// validator that calls itself through that field, a second check doubles the time at each level.
-//
-// `picker` is for rows that share nothing, such as a null one or one whose tag is bad.
-pub fn Input.rows_with_column<E: Owned, T, F: Owned>(
-  self,
-  row: SharingValidator<T, F, E>,
-  picker: Picker<F, E>,
-  min: Int = 0,
-  max: Int = Int.max_value(),
-  blank_text: BlankText = :keep,
-) -> (Rows<T, E>, Field<List<F>>) fails Invalid<E> {
-  claim succeeds == (@value is :list(_))
-  claim if fails report { report.says_only(:expected(:list)) }
-  claim if succeeds and @value is :list(values) {
-    identical(result.0.values, values[..])
-      and result.0.blank_text == blank_text
-      and identical(result.0.wrong_size, size_failures<E>(values.size, min, max))
-      and result.0.rule_failures.is_empty()
-      and are_rows_with_column<T, E, F>(result.0.rows, result.1, values, blank_text, row, picker)
-  }
-
-  :list(values) = @value else fail Invalid<E>.new(:expected(:list))
-  var rows = List<CheckedRow<T, E>>(), column = Field<List<F>> { value: some([]) }
-  for index, value in values {
-    invariant are_rows_with_column<T, E, F>(rows, column, values[..index], blank_text, row, picker)
-
-    (checked, cell) = check_row_and_cell<T, E, F>(value, blank_text, row, picker)
-    rows.push(checked)
-    column = with_cell<F>(column, cell)
-  }
-
-  (Rows { values, blank_text, wrong_size: size_failures<E>(values.size, min, max), rows }, column)
-}
-
-fn check_row_and_cell<T, E: Owned, F: Owned>(
-  value: Value,
-  blank_text: BlankText,
-  row: SharingValidator<T, F, E>,
-  picker: Picker<F, E>,
-) -> (CheckedRow<T, E>, Field<F>) {
-  var shared: Field<F>? = none
-  var checked = {
-    made = reporting<T, E>(() => row(Input<E> { value }, edit shared))
-    CheckedRow<T, E> { value: some(made), failures: RowFailures {} }
-  } catch report {
-    failed_row<T, E>(report)
-  }
-
-  // If the row passed and its field didn't, that field came from an alternative that failed.
-  if take shared is some(cell) and (cell.has_passed() or checked.value is none) {
-    return (checked, cell)
-  }
-
-  (cell, found) = pick_from<T, F, E>(value, blank_text, checked, picker)
-  checked.failures.all.append(found)
-  (checked, cell)
-}
-
 fn with_cell<F>(take column: Field<List<F>>, take cell: Field<F>) -> Field<List<F>> {
   distance = nearest_failure(column, cell)
   var cells = (take column.value) else return Field { value: none, distance }
@@ -144,32 +81,6 @@ spec fn Rows.is_column<T, E: Owned, F: Owned>(
       and every i in 0..count { identical(some(cells[i]), @picked<F>(i, picker).0.value) }
     none => any i in 0..count { @picked<F>(i, picker).0.value is none }
   }
-}
-
-// Says whether these are the checked rows, and their cells' values if those all passed.
-spec fn are_rows_with_column<T, E: Owned, F: Owned>(
-  rows: [CheckedRow<T, E>],
-  column: Field<List<F>>,
-  values: [Value],
-  blank_text: BlankText,
-  row: SharingValidator<T, F, E>,
-  picker: Picker<F, E>,
-) -> Bool {
-  rows.size == values.size
-    and (every i, value in values {
-      identical(rows[i], check_row_and_cell<T, E, F>(value, blank_text, row, picker).0)
-    })
-    and match column.value {
-      some(cells) => cells.size == values.size and every i, value in values {
-        identical(
-          some(cells[i]),
-          check_row_and_cell<T, E, F>(value, blank_text, row, picker).1.value,
-        )
-      }
-      none => any value in values {
-        check_row_and_cell<T, E, F>(value, blank_text, row, picker).1.value is none
-      }
-    }
 }
 
 // What a rule finds wrong, or a skip if it can't run.

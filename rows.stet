@@ -32,15 +32,24 @@ pub fn Input.rows<E: Owned, T>(
   claim succeeds == (@value is :list(_))
   claim if fails report { report.says_only(:expected(:list)) }
   claim if succeeds and @value is :list(values) {
-    identical(result.values, values[..])
-      and result.blank_text == blank_text
-      and identical(result.wrong_size, size_failures<E>(values.size, min, max))
-      and result.rule_failures.is_empty()
+    result.is_new(values, min, max, blank_text)
       and every i, value in values { identical(result.rows[i], check_row<T, E>(value, row)) }
   }
 
   :list(values) = @value else fail Invalid<E>.new(:expected(:list))
   rows = values.map(value => check_row<T, E>(value, row))
+  start_rows<T, E>(values, rows, min, max, blank_text)
+}
+
+fn start_rows<T, E: Owned>(
+  values: [Value],
+  take rows: List<CheckedRow<T, E>>,
+  min: Int,
+  max: Int,
+  blank_text: BlankText,
+) -> Rows<T, E> {
+  require rows.size == values.size
+
   Rows { values, blank_text, wrong_size: size_failures<E>(values.size, min, max), rows }
 }
 
@@ -52,16 +61,14 @@ fn check_row<T, E: Owned>(value: Value, validator: Validator<T, E>) -> CheckedRo
     result.failures.all.is_empty() and identical(result.value, some(run<T, E>(value, validator)))
   }
 
-  made = run<T, E>(value, validator) catch report { return failed_row<T, E>(report) }
+  made = run<T, E>(value, validator) catch report {
+    failures = RowFailures<E> { validator_count: report.failures.size, all: report.failures }
+    return CheckedRow { value: none, failures }
+  }
+
   CheckedRow { value: some(made), failures: RowFailures {} }
 }
 
-fn failed_row<T, E: Owned>(take report: Invalid<E>) -> CheckedRow<T, E> {
-  failures = RowFailures<E> { validator_count: report.failures.size, all: report.failures }
-  CheckedRow { value: none, failures }
-}
-
-// Checks some fields of one row again, and adds any new failures to that row's.
 fn Rows.pick<T, E: Owned, F: Owned>(edit self, index: Size, picker: Picker<F, E>) -> Field<F> {
   require index < @rows.size
   claim identical(result, (old self).picked<F>(index, picker).0)
@@ -70,8 +77,18 @@ fn Rows.pick<T, E: Owned, F: Owned>(edit self, index: Size, picker: Picker<F, E>
   claim identical(@rows[index].repeats, (old @rows)[index].repeats)
   claim every i, row in old @rows { i == index or identical(@rows[i], row) }
 
-  (field, found) = pick_from<T, F, E>(@values[index], @blank_text, @rows[index], picker)
-  @rows[index].failures.all.append(found)
+  @rows[index].pick<F>(@values[index], @blank_text, picker)
+}
+
+// Checks some fields of the row again, and adds any new failures to the row's.
+fn CheckedRow.pick<T, E: Owned, F: Owned>(
+  edit self,
+  value: Value,
+  blank_text: BlankText,
+  picker: Picker<F, E>,
+) -> Field<F> {
+  (field, found) = pick_from<T, F, E>(value, blank_text, self, picker)
+  @failures.all.append(found)
   field
 }
 
@@ -127,6 +144,14 @@ fn CheckedRow.finish(take self, index: Size) -> T fails Invalid<E> {
   prove identical(real_failures(report.failures), real_failures(found))
   proof real_failures_under<E>([Frozen.of(:index(index))], report.failures)
   fail report.under(:index(index))
+}
+
+// Says whether this is a list of these values whose size has been checked, and no rule has run.
+spec fn Rows.is_new(self, values: [Value], min: Int, max: Int, blank_text: BlankText) -> Bool {
+  identical(@values, values)
+    and @blank_text == blank_text
+    and identical(@wrong_size, size_failures<E>(values.size, min, max))
+    and @rule_failures.is_empty()
 }
 
 // Says whether the list has the right size, and no rule that failed or was skipped.
