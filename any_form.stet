@@ -214,7 +214,7 @@ pub spec data Outcome {
   value: Item??,
   distance: Int,
   found: Account<Problem>,
-  has_gap: Bool = false,
+  has_absent_part: Bool = false,
 }
 
 // This goes by the input and the checks that are needed. It knows of no order, and no other check.
@@ -248,8 +248,8 @@ pub spec fn outcome(
       tests,
     )
     some(:outer(field)) => {
-      (value, distance, has_gap) = field.state()
-      Outcome { value, distance, found: [], has_gap }
+      (value, distance, has_absent_part) = field.state()
+      Outcome { value, distance, found: [], has_absent_part }
     }
     else => passed(none)  // No such check can be written.
   }
@@ -310,7 +310,7 @@ spec fn failed(found: Account<Problem>) -> Outcome {
 spec fn skipped(distance: Int) -> Outcome { failed([([], :skipped(distance))]) }
 
 pub spec fn is_field(field: Field<Item?>, outcome: Outcome) -> Bool {
-  identical(field.state(), (outcome.value, outcome.distance, outcome.has_gap))
+  identical(field.state(), (outcome.value, outcome.distance, outcome.has_absent_part))
 }
 
 // What each check finds, in turn.

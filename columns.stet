@@ -31,13 +31,6 @@ pub fn Rows.column<T, E: Owned, F: Owned>(edit self, picker: Picker<F, E>) -> Fi
   column
 }
 
-fn with_cell<F>(take column: Field<List<F>>, take cell: Field<F>) -> Field<List<F>> {
-  distance = nearest_failure(column, cell)
-  var cells = (take column.value) else return Field { value: none, distance }
-  cells.push((take cell.value) else return Field { value: none, distance })
-  Field { value: some(cells) }
-}
-
 // Runs `test` on a column if it has passed, and skips it otherwise. It refuses by failing, which is
 // reported at the list. A list with a skipped rule doesn't pass.
 pub fn Rows.rule<T, E: Owned, A>(edit self, column: Field<A>, test: fn(A) fails Invalid<E> | E) {

@@ -26,15 +26,6 @@ pub unique type Form<E: Owned> {
 
 pub type UnknownFields = ignore | refuse
 
-// What came of checking a field. Its value can't be had until the whole form has passed.
-pub type Field<T> {
-  value: T?,
-  // If there's no value, how many skipped checks lie between this field and a real failure.
-  distance: Int = 0,
-  // Whether this is an optional field that a `Row` lacks, or is zipped with one. It makes no key.
-  has_gap: Bool = false,
-}
-
 // Evidence that every check of a form passed.
 pub check Passed<E: Owned> {}
 
@@ -80,7 +71,7 @@ pub fn Form.field<E: Owned, T>(edit self, name: Str, validator: Validator<T, E>)
   )
   claim result.distance
     == distance_past<E>(field_failures<T, E>(@fields, name, @blank_text, validator))
-  claim not result.has_gap
+  claim not result.has_absent_part
   claim @has_asked_for(name, old self)
 
   @mark_known(name)
@@ -121,7 +112,7 @@ pub fn Form.optional<E: Owned, T>(edit self, name: Str, validator: Validator<T, 
       distance_past<E>(field_failures<T, E>(@fields, name, @blank_text, validator))
     }
 
-  claim not result.has_gap
+  claim not result.has_absent_part
   claim @has_asked_for(name, old self)
 
   if find_field(@fields, name, @blank_text) is none {
@@ -148,17 +139,6 @@ fn Form.reject<E: Owned, T>(edit self, take report: Invalid<E>) -> Field<T> {
   field = failed_field<T, E>(report)
   @failures.append(report.failures)
   field
-}
-
-fn failed_field<T, E: Owned>(report: Invalid<E>) -> Field<T> {
-  // A validator can make a skip of its own, with any distance. The farthest stays the farthest.
-  distance = if report.failures[0].reason is :skipped(nearer) {
-    nearer.saturating_add(1)
-  } else {
-    0
-  }
-
-  Field { value: none, distance }
 }
 
 // Fails with all of the form's failures, if it has any, or else if a check was skipped. Unknown
@@ -212,8 +192,6 @@ pub fn Form.finish(take self) -> Passed<E> fails Invalid<E> {
   Passed {}
 }
 
-pub fn Field.has_passed(self) -> Bool { @value is not none }
-
 // Returns a field's value. Only another form's field can have none, and then the record is skipped,
 // as it would be if a rule had needed that field.
 pub fn Passed.get<E: Owned, T>(self, take field: Field<T>) -> T fails Invalid<E> {
@@ -232,11 +210,6 @@ spec fn field_failures<T, E: Owned>(
 ) -> Account<E> {
   if is_left_out(fields, name, blank_text) { return [([Frozen.of(:field(name))], :missing)] }
   failures_at<T, E>([Frozen.of(:field(name))], fields[name], validator)
-}
-
-// A field that was skipped is one step further from the real failure than the skip that it holds.
-internal spec fn distance_past<E: Owned>(found: Account<E>) -> Int {
-  if found is [(_, :skipped(nearer)), ..] { min(nearer + 1, Int.max_value()) } else { 0 }
 }
 
 // Says whether `finish` would report this field as unknown.
@@ -282,7 +255,5 @@ internal spec fn Form.candidates(self) -> [Text] {
 internal spec fn Form.blanks(self) -> BlankText { @blank_text }
 
 internal spec fn Input.has_tag(self, name: Str) -> Bool { @tags.has(name) }
-
-internal spec fn Field.state(self) -> (T?, Int, Bool) { (@value, @distance, @has_gap) }
 
 internal spec fn input_of<E: Owned>(value: Value) -> Input<E> { Input { value } }

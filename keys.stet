@@ -50,15 +50,11 @@ pub fn Rows.key<T, E: Owned, K: Key + Copy + Owned>(
   }
 }
 
-fn Field.into_key(take self) -> T? {
-  if @has_gap { none } else { take @value }
-}
-
 // Each row's key, if it has one.
 internal spec fn Rows.keys<T, E: Owned, K: Owned>(self, picker: Picker<K, E>) -> List<K?> {
   range_list(0, @rows.size).map(index => {
     field = @picked<K>(index, picker).0
-    if field.has_gap { none } else { field.value }
+    if field.has_absent_part { none } else { field.value }
   })
 }
 

@@ -20,7 +20,7 @@ pub fn Row.field<E: Owned, T>(edit self, name: Str, validator: Validator<T, E>) 
   claim result.has_passed()
     == (not @lacks(name, is_optional: false) and run<T, E>(@fields[name], validator) succeeds)
   claim if result.value is some(made) {
-    identical(made, run<T, E>(@fields[name], validator)) and not result.has_gap
+    identical(made, run<T, E>(@fields[name], validator)) and not result.has_absent_part
   }
 
   claim @has_reported<T>(name, validator, old self)
@@ -44,7 +44,7 @@ pub fn Row.optional<E: Owned, T>(edit self, name: Str, validator: Validator<T, E
 
   claim result.has_passed() == (is_absent or run<T, E>(@fields[name], validator) succeeds)
   claim if result.value is some(made) {
-    result.has_gap == is_absent
+    result.has_absent_part == is_absent
       and if is_absent {
         made is none
       } else {
@@ -58,10 +58,10 @@ pub fn Row.optional<E: Owned, T>(edit self, name: Str, validator: Validator<T, E
     @has_reported<T>(name, validator, old self)
   }
 
-  gap = Field<T?> { value: some(none), has_gap: true }
-  value = @fields.get(name) else return gap
-  if value is :null { return gap }
-  if is_blank(value) and @leaves_out_blank(name, is_optional: true) { return gap }
+  absent = Field<T?> { value: some(none), has_absent_part: true }
+  value = @fields.get(name) else return absent
+  if value is :null { return absent }
+  if is_blank(value) and @leaves_out_blank(name, is_optional: true) { return absent }
 
   made = run<T, E>(value, validator) catch report { return @reject<T?>(name, report) }
   Field { value: some(some(made)) }

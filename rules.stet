@@ -38,7 +38,7 @@ pub fn Form.rule<E: Owned, A, B, T>(
   }
 
   claim result.distance == distance_past<E>(account(@failures)[(old @failures).size..])
-  claim not result.has_gap
+  claim not result.has_absent_part
 
   // The field that didn't pass may be another form's, so this one has to be kept from passing too.
   (some(a), some(b)) = (first.value, second.value)
@@ -66,34 +66,4 @@ fn apply_rule<E: Owned, A, B, T>(a: A, b: B, test: fn(A, B) -> T fails Invalid<E
 
 spec fn path_to(field: Str?) -> Steps {
   if field is some(name) { [Frozen.of(:field(name))] } else { [] }
-}
-
-// Joins two fields into one, for a rule that needs more than two:
-// `form.rule(net.zip(tax), gross, ((a, b), total) => …)`.
-pub fn Field.zip<T: Copy, U: Copy>(self, other: Field<U>) -> Field<(T, U)> {
-  claim result.has_passed() == (@has_passed() and other.has_passed())
-  claim if result.value is some((a, b)) {
-    identical(some(a), @value) and identical(some(b), other.value)
-  }
-
-  claim if result.has_passed() { result.has_gap == (@has_gap or other.has_gap) }
-  claim result.has_passed() or result.distance == nearest_failure(self, other)
-
-  (some(a), some(b)) = (@value, other.value)
-    else return Field { value: none, distance: nearest_failure(self, other) }
-
-  Field { value: some((a, b)), has_gap: @has_gap or other.has_gap }
-}
-
-// Returns the least distance of those of two fields that didn't pass.
-fn nearest_failure<A, B>(first: Field<A>, second: Field<B>) -> Int {
-  claim first.has_passed() or result <= first.distance
-  claim second.has_passed() or result <= second.distance
-  claim (first.has_passed() and second.has_passed())
-    or (not first.has_passed() and result == first.distance)
-    or (not second.has_passed() and result == second.distance)
-
-  if first.has_passed() { return second.distance }
-  if second.has_passed() { return first.distance }
-  min(first.distance, second.distance)
 }

@@ -8,7 +8,7 @@ pub module
 
 must only panic explicitly
 
-part value, report, scalars, collections, form, blanks, rules, alternatives, together
+part value, report, scalars, collections, field, form, blanks, rules, alternatives, together
 part rows, row, row_failures, faults, keys, columns, shared_column, good_rows
 
 import error
