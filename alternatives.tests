@@ -1,3 +1,5 @@
+import ./tests/helpers { Problem, complaints }
+
 type Contact = phone(Int) | mail(Email) | phones(List<Int>)
 
 fn contact(input: Raw) -> Contact {

@@ -1,3 +1,5 @@
+import ./tests/helpers { complaints }
+
 test "an optional is none for null, and is checked otherwise" {
   expect run(:null, (input: Raw) => input.optional(even)) is none
   expect run(:int(2), (input: Raw) => input.optional(even)) == 2

@@ -1,3 +1,5 @@
+import ./tests/helpers { Problem, complaints }
+
 data Person { email: Email, shoes: Int, spare: Int? }
 
 fn person(input: Raw, unknown_fields: UnknownFields = :ignore) -> Person {

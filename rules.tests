@@ -1,3 +1,5 @@
+import ./tests/helpers { Problem, complaints }
+
 data Period { start: Int, end: Int }
 
 fn Period.new(start: Int, end: Int) -> Period {

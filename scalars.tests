@@ -1,3 +1,5 @@
+import ./tests/helpers { complaints }
+
 fn raw(value: Value) -> Raw { Input { value } }
 
 test "a scalar isn't converted from another kind" {

@@ -1,3 +1,5 @@
+import ./tests/helpers { complaints }
+
 fn small_and_even(input: Raw) -> (Int, Int) { input.both(same => same.int(max: 9), even) }
 
 test "both returns two values, or the failures of each validator in turn" {

@@ -1,18 +1,9 @@
-// The error type and the helpers that the tests of every part share.
-type Problem = odd | no_at_sign | backward | too_wide | wrong_sum
+// The helpers that the tests of every part share.
+import ./tests/helpers { Problem, complaints }
+
 type Raw = Input<Problem>
 
 fn parse(source: Str) -> Value { Value.from_json(source) }
-
-// Returns the lines of the report on some JSON, which are none if it's valid.
-fn complaints<T>(
-  source: Str,
-  validator: fn(Raw) -> T fails Invalid<Problem> | Problem,
-) -> List<Text> {
-  _ = run<T, Problem>(parse(source), validator) catch Invalid(report) { return report.lines() }
-
-  []
-}
 
 fn even(input: Raw) -> Int {
   number = input.int()

@@ -1,8 +1,7 @@
 // Rules that need a field of a record further out, on a batch of samples that names its unit once.
-import validate { Field, Invalid, Validator, Value }
+import validate { Field, Invalid, Value }
+import ./helpers { Input, Problem, complaints, outside_field }
 
-type Problem = too_heavy
-type Input = validate.Input<Problem>
 type Unit = mg | g
 
 fn check_unit(input: Input) -> Unit { input.one_of(Unit.all) }
@@ -37,14 +36,6 @@ fn batch_of(
 }
 
 fn check_batch(input: Input) -> List<F64> { batch_of(input, check_row) }
-
-fn complaints<T>(source: Str, validator: Validator<T, Problem>) -> List<Text> {
-  _ = validate.run<T, Problem>(Value.from_json(source), validator) catch Invalid(report) {
-    return report.lines()
-  }
-
-  []
-}
 
 const bad_unit = "unit: must be one of mg, g"
 
@@ -100,25 +91,14 @@ test "an alternative with a fault of its own is a failure to match" {
     == [bad_unit, "rows[0]: matches no alternative: (mass: must be at least 0) or (must be text)"]
 }
 
-// Returns a unit that failed in a record of its own.
-fn failed_unit() -> Field<Unit> {
-  header = Value.from_json(`{"unit": "kg"}`)
-  validate.run(header, (input: Input) => {
-    var form = input.record()
-    unit = form.field("unit", check_unit)
-    _ = form.finish() catch _ { return unit }
-    panic("kg isn't a unit")
-  })
-}
-
 test "if the failed field is outside the value, the report says that a check couldn't run" {
-  unit = failed_unit()
+  unit = outside_field(:failed, Unit.g)
   expect complaints(`{"mass": 5}`, row => check_row(row, unit)) == ["a check couldn't run"]
   expect complaints(`{"mass": -1}`, row => check_row(row, unit)) == ["mass: must be at least 0"]
 }
 
 test "that's said once for many rows, and only if there's nothing else to report" {
-  unit = failed_unit()
+  unit = outside_field(:failed, Unit.g)
   expect complaints(`[{"mass": 5}, {"mass": 7}]`, rows => rows.list(row => check_row(row, unit)))
     == ["[0]: a check couldn't run"]
   expect complaints(`[{"mass": 5}, {"mass": -1}]`, rows => rows.list(row => check_row(row, unit)))
@@ -126,7 +106,7 @@ test "that's said once for many rows, and only if there's nothing else to report
 }
 
 test "a later alternative doesn't stand in for one that might have passed" {
-  unit = failed_unit()
+  unit = outside_field(:failed, Unit.g)
   expect complaints(`{"mass": 5}`, input => input.either(row => check_row(row, unit), _ => 0.0))
     == ["a check couldn't run"]
 }
@@ -143,7 +123,7 @@ test "a row that gets the unit itself, with no rule, is skipped in the same way"
   expect complaints(source, input => batch_of(input, row_without_rule))
     == [bad_unit, "rows[1].mass: must be at least 0"]
 
-  unit = failed_unit()
+  unit = outside_field(:failed, Unit.g)
   expect complaints(`{"mass": 5}`, row => row_without_rule(row, unit)) == ["a check couldn't run"]
 }
 
@@ -162,13 +142,13 @@ fn check_parts(input: Input, unit: Field<Unit>) {
 }
 
 test "the record that's named needed the outside field, and isn't one that was skipped in turn" {
-  unit = failed_unit()
+  unit = outside_field(:failed, Unit.g)
   expect complaints(`{"header": {"mass": 5}, "body": {"mass": 7}}`, all => check_parts(all, unit))
     == ["header: a check couldn't run"]
 }
 
 test "which record is named doesn't depend on the order of the checks" {
-  unit = failed_unit()
+  unit = outside_field(:failed, Unit.g)
   names = each(["a", "b"], ["b", "a"])
   lines = complaints(`{"b": {"mass": 5}, "a": {"mass": 7}}`, input => {
     var form = input.record()
@@ -180,7 +160,7 @@ test "which record is named doesn't depend on the order of the checks" {
 }
 
 test "a zipped field is as near to the failure as the nearer of its parts" {
-  unit = failed_unit()
+  unit = outside_field(:failed, Unit.g)
   lines = complaints(`{"z": {"mass": 5}, "a": {}}`, input => {
     var form = input.record()
     row = form.field("z", field => check_row(field, unit))

@@ -1,8 +1,6 @@
 // Forms that count blank text as left out.
-import validate { BlankText, Validator, Value }
-
-type Problem = age_needed
-type Input = validate.Input<Problem>
+import validate { BlankText, Value }
+import ./helpers { Input, Problem, complaints }
 
 data SignUp { name: Text, age: Int?, scores: List<Int>? }
 
@@ -21,12 +19,6 @@ fn sign_up(input: Input, blank_text: BlankText = :leave_out, needs_age: Bool = f
 
 fn signed_up(source: Str) -> SignUp {
   validate.run(Value.from_json(source), (input: Input) => sign_up(input))
-}
-
-fn complaints<T>(source: Str, validator: Validator<T, Problem>) -> List<Text> {
-  value = Value.from_json(source)
-  _ = validate.run<T, Problem>(value, validator) catch report { return report.lines() }
-  []
 }
 
 test "a blank optional field passes as none, and other text isn't trimmed" {

@@ -3,6 +3,7 @@
 // builds them on the way back, and it shares only the data types.
 import random
 import validate { BlankText, Failure, Field, Input, Invalid, Reason, Row, Rows, Step, Value }
+import ./helpers { Outside, outside_field }
 
 type Problem = odd | unequal
 type Name = a | b | c
@@ -68,9 +69,6 @@ fn Check.needs(self, position: Int) -> List<Need> {
 
 // The order in which independent checks are made.
 type Order = written | backward | shuffled(seed: u64)
-
-// What became of a field that lies outside the value being validated.
-type Outside = passed | failed | skipped
 
 const max_items = 2
 const max_rows = 3
@@ -645,24 +643,8 @@ fn input_for(shape: Shape, edit rng: random.Rng) -> Value {
   }
 }
 
-// Makes a field in a record of its own.
-fn field_from(outside: Outside) -> Field<Value?> {
-  other = Value.record(Map.of_pairs([("zero", Value.int(0))]))
-  validate.run(other, (input: Input<Problem>) => {
-    var form = input.record()
-    good = form.field("zero", part => some(Value.int(part.int())))
-    bad = form.field("missing", part => some(Value.int(part.int())))
-    skipped = form.rule(good, bad, (a, _) => copy a)
-    _ = form.finish() catch _ {
-      return match outside {
-        :passed => good
-        :failed => bad
-        :skipped => skipped
-      }
-    }
-
-    panic("a field is missing")
-  })
+fn outer_fields(outside: Outside) -> List<Field<Value?>> {
+  [outside_field(outside, some(Value.int(0)))]
 }
 
 fn known_from(outside: Outside) -> Known {
@@ -670,9 +652,10 @@ fn known_from(outside: Outside) -> Known {
 }
 
 fn outcome(value: Value, shape: Shape, outside: Outside, order: Order) -> (Value?, List<Finding>) {
+  outer = outer_fields(outside)
   made = validate.run<Value, Problem>(
     value,
-    input => validated(input, shape, [field_from(outside)], order),
+    input => validated(input, shape, outer, order),
   ) catch report {
     return (none, findings(report))
   }
@@ -969,7 +952,7 @@ fn expect_kept_as_modeled(value: Value, batch: Batch, outside: Outside) {
     Verdicts { rows: [], is_refused_whole: true }
   }
 
-  outer = [field_from(outside)]
+  outer = outer_fields(outside)
   sifted = validate.keep_good_rows<Value, Problem>(
     value,
     input => validated_rows(input, batch, outer, :written),

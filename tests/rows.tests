@@ -1,17 +1,8 @@
 // Keys, rules across rows and keeping the good rows, as an importer of samples would use them.
 import validate { Field, Invalid, Row, Validator, Value }
+import ./helpers { Input, Problem, complaints, outside_field }
 
-type Problem = too_heavy | mass_needed
-type Input = validate.Input<Problem>
 type Rows = validate.Rows<Int, Problem>
-
-fn complaints<T>(source: Str, validator: Validator<T, Problem>) -> List<Text> {
-  _ = validate.run<T, Problem>(Value.from_json(source), validator) catch Invalid(report) {
-    return report.lines()
-  }
-
-  []
-}
 
 fn check_mass(input: Input) -> Int { input.int(min: 0) }
 
@@ -258,7 +249,7 @@ test "rules are given their columns in row order, and report in the order writte
 }
 
 test "a list whose rule was skipped hasn't passed, even if every row has" {
-  limit = failed_field()
+  limit = outside_field(:failed, 1)
   lines = complaints(`[{"id": 1, "mass": 1}]`, input => {
     var rows = input.rows(check_sample)
     masses = rows.column(mass_of)
@@ -346,16 +337,6 @@ test "the repeats of two keys without a field to report at look alike" {
   }) == :rows([(0, 1)], [(1, ["[1]: repeats [0]", "[1]: repeats [0]"])])
 }
 
-// Returns a field that failed in a record of its own.
-fn failed_field() -> Field<Int> {
-  validate.run(Value.record(Map()), (input: Input) => {
-    var form = input.record()
-    mass = form.field("mass", check_mass)
-    _ = form.finish() catch _ { return mass }
-    panic("there's no mass")
-  })
-}
-
 fn check_scaled(input: Input, scale: Field<Int>) -> Int {
   var form = input.record()
   _ = form.field("id", Input.parse_int)
@@ -365,7 +346,7 @@ fn check_scaled(input: Input, scale: Field<Int>) -> Int {
 }
 
 test "a row says that a check couldn't run only if nothing else is wrong with it" {
-  scale = failed_field()
+  scale = outside_field(:failed, 1)
   source = `[{"id": 1, "mass": 1}, {"id": 2, "mass": -1}, {"id": 1, "mass": 1}]`
   expect kept(source, input => by_id(input, row => check_scaled(row, scale))) == :rows(
     [],

@@ -1,8 +1,6 @@
 // The name that's suggested for an unknown field.
-import validate { BlankText, UnknownFields, Validator, Value }
-
-type Problem = unused
-type Input = validate.Input<Problem>
+import validate { BlankText, UnknownFields, Value }
+import ./helpers { Input, complaints }
 
 // Returns the sample's pH.
 fn sample(
@@ -21,12 +19,6 @@ fn only_optional(input: Input, names: [Str], blank_text: BlankText = :keep) {
   var form = input.record(:refuse, blank_text)
   for name in names { _ = form.optional(name, Input.int) }
   _ = form.finish()
-}
-
-fn complaints<T>(source: Str, validator: Validator<T, Problem>) -> List<Text> {
-  value = Value.from_json(source)
-  _ = validate.run<T, Problem>(value, validator) catch report { return report.lines() }
-  []
 }
 
 test "a required or an optional field is suggested" {
