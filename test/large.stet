@@ -19,8 +19,8 @@ fn span(input: Input) -> Int {
 
 fn spans(input: Input) -> List<Int> { input.list(span) }
 
-// Each row's rule needs the batch's unit.
-fn batch(input: Input) -> List<F64> {
+// Each row's rule needs the shipment's unit.
+fn shipment(input: Input) -> List<F64> {
   var form = input.record()
   unit = form.field("unit", field => field.one_of(["mg", "g"]))
   rows = form.field("rows", field => field.list(item => {
@@ -159,7 +159,7 @@ fn main() {
   confirm(bad[row_count - 1].path_text() == "[{row_count - 1}].end", "the last row's path")
 
   rows = Value.list(List.filled(row_count, Value.record(Map.of_pairs([("mass", Value.int(5))]))))
-  mistyped = failures(:record(Map.of_pairs([("unit", :text("kg")), ("rows", rows)])), batch)
+  mistyped = failures(:record(Map.of_pairs([("unit", :text("kg")), ("rows", rows)])), shipment)
   confirm(mistyped.size == 1 and "{mistyped[0]}" == "unit: must be one of mg, g", "a bad unit")
 
   wide = Value.record(Map.of_pairs(List.filled_by(field_count, n => ("f{n}", Value.null))))

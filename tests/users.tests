@@ -25,29 +25,3 @@ test "a validator may use a port, and is run once on each value" {
     and failure.reason == :custom(Taken { name: "bob" })
   expect Accounts.has.calls.size == 2
 }
-
-type Problem = wrong_unit
-
-fn batch(input: Input<Problem>) {
-  var form = input.record()
-  unit = form.field("unit", Input.text)
-  _ = form.field("rows", rows => rows.list(row => {
-    var inner = row.record()
-    inner.rule(unit, inner.field("unit", Input.text), at: "unit", (a, b) => if a != b {
-      fail Problem.wrong_unit
-    })
-
-    _ = inner.finish()
-  }))
-
-  _ = form.finish()
-}
-
-test "a nested record's rule may need a field of the record around it" {
-  mixed = Value.from_json(`{"unit": "g", "rows": [{"unit": "g"}, {"unit": "mg"}]}`)
-  expect validate.run(mixed, batch) fails report and report.lines() == ["rows[1].unit: wrong_unit"]
-
-  unknown = Value.from_json(`{"rows": [{"unit": "mg"}, {}]}`)
-  expect validate.run(unknown, batch) fails report
-    and report.lines() == ["unit: is required", "rows[1].unit: is required"]
-}

@@ -1,4 +1,4 @@
-// Rules that need a field of a record further out, on a batch of samples that names its unit once.
+// Rules that need a field of a record further out, on a shipment that names its unit once.
 import validate { Field, Invalid, Value }
 import ./helpers { Input, Problem, complaints, outside_field }
 
@@ -20,7 +20,7 @@ fn check_row(input: Input, unit: Field<Unit>) -> F64 {
   form.finish().get(weight)
 }
 
-fn batch_of(
+fn shipment_of(
   input: Input,
   row: fn(Input, Field<Unit>) -> F64 fails Invalid<Problem> | Problem,
 ) -> List<F64> {
@@ -35,35 +35,63 @@ fn batch_of(
   form.finish().get(rows)
 }
 
-fn check_batch(input: Input) -> List<F64> { batch_of(input, check_row) }
+fn check_shipment(input: Input) -> List<F64> { shipment_of(input, check_row) }
 
 const bad_unit = "unit: must be one of mg, g"
 
-test "a good batch gives its rows in grams" {
-  batch = Value.from_json(`{"unit": "mg", "rows": [{"mass": 5}, {"mass": 1500}]}`)
-  expect validate.run(batch, check_batch) == [0.005, 1.5]
+test "a good shipment gives its rows in grams" {
+  shipment = Value.from_json(`{"unit": "mg", "rows": [{"mass": 5}, {"mass": 1500}]}`)
+  expect validate.run(shipment, check_shipment) == [0.005, 1.5]
 }
 
 test "a bad unit is reported once, and the rows are still checked" {
-  expect complaints(`{"unit": "kg", "rows": [{"mass": 5}, {"mass": -1}]}`, check_batch)
+  expect complaints(`{"unit": "kg", "rows": [{"mass": 5}, {"mass": -1}]}`, check_shipment)
     == [bad_unit, "rows[1].mass: must be at least 0"]
-  expect complaints(`{"rows": [{"mass": 5}, {"mass": 7}]}`, check_batch) == ["unit: is required"]
+  expect complaints(`{"rows": [{"mass": 5}, {"mass": 7}]}`, check_shipment) == ["unit: is required"]
 }
 
 test "a rule on the rows is skipped if a rule in one of them was" {
-  expect complaints(`{"unit": "g", "rows": [{"mass": 5}], "limit": 1}`, check_batch)
+  expect complaints(`{"unit": "g", "rows": [{"mass": 5}], "limit": 1}`, check_shipment)
     == ["limit: too_heavy"]
-  expect complaints(`{"unit": "kg", "rows": [{"mass": 5}], "limit": 1}`, check_batch) == [bad_unit]
+  expect complaints(`{"unit": "kg", "rows": [{"mass": 5}], "limit": 1}`, check_shipment)
+    == [bad_unit]
 
   // Even no rows at all are over this limit.
-  expect complaints(`{"unit": "kg", "rows": [{"mass": 5}], "limit": -1}`, check_batch) == [bad_unit]
-  expect complaints(`{"unit": "kg", "rows": [], "limit": -1}`, check_batch)
+  expect complaints(`{"unit": "kg", "rows": [{"mass": 5}], "limit": -1}`, check_shipment)
+    == [bad_unit]
+  expect complaints(`{"unit": "kg", "rows": [], "limit": -1}`, check_shipment)
     == [bad_unit, "limit: too_heavy"]
 }
 
 test "a check after the skipped rule still runs" {
-  expect complaints(`{"unit": "kg", "rows": [{"mass": 5}], "limit": "x"}`, check_batch)
+  expect complaints(`{"unit": "kg", "rows": [{"mass": 5}], "limit": "x"}`, check_shipment)
     == [bad_unit, "limit: must be a number"]
+}
+
+// Each row names its unit again, and the two have to agree.
+fn check_same_units(input: Input) {
+  var form = input.record()
+  unit = form.field("unit", Input.text)
+  _ = form.field("rows", rows => rows.list(row => {
+    var inner = row.record()
+    inner.rule(unit, inner.field("unit", Input.text), at: "unit", (a, b) => if a != b {
+      fail Problem.wrong_unit
+    })
+
+    _ = inner.finish()
+  }))
+
+  _ = form.finish()
+}
+
+test "a nested record's rule may need a field of the record around it" {
+  mixed = Value.from_json(`{"unit": "g", "rows": [{"unit": "g"}, {"unit": "mg"}]}`)
+  expect validate.run(mixed, check_same_units) fails report
+    and report.lines() == ["rows[1].unit: wrong_unit"]
+
+  unknown = Value.from_json(`{"rows": [{"unit": "mg"}, {}]}`)
+  expect validate.run(unknown, check_same_units) fails report
+    and report.lines() == ["unit: is required", "rows[1].unit: is required"]
 }
 
 fn check_lost(input: Input) -> F64 {
@@ -81,13 +109,13 @@ fn lost_or_row(input: Input, unit: Field<Unit>) -> F64 {
 
 test "an alternative that lacks only a skipped rule isn't a failure to match" {
   source = `{"unit": "kg", "rows": [{"mass": 5}, "lost"]}`
-  expect complaints(source, input => batch_of(input, row_or_lost)) == [bad_unit]
-  expect complaints(source, input => batch_of(input, lost_or_row)) == [bad_unit]
+  expect complaints(source, input => shipment_of(input, row_or_lost)) == [bad_unit]
+  expect complaints(source, input => shipment_of(input, lost_or_row)) == [bad_unit]
 }
 
 test "an alternative with a fault of its own is a failure to match" {
   source = `{"unit": "kg", "rows": [{"mass": -1}]}`
-  expect complaints(source, input => batch_of(input, row_or_lost))
+  expect complaints(source, input => shipment_of(input, row_or_lost))
     == [bad_unit, "rows[0]: matches no alternative: (mass: must be at least 0) or (must be text)"]
 }
 
@@ -120,7 +148,7 @@ fn row_without_rule(input: Input, unit: Field<Unit>) -> F64 {
 
 test "a row that gets the unit itself, with no rule, is skipped in the same way" {
   source = `{"unit": "kg", "rows": [{"mass": 5}, {"mass": -1}]}`
-  expect complaints(source, input => batch_of(input, row_without_rule))
+  expect complaints(source, input => shipment_of(input, row_without_rule))
     == [bad_unit, "rows[1].mass: must be at least 0"]
 
   unit = outside_field(:failed, Unit.g)
