@@ -514,7 +514,7 @@ one that you wrote first is reported.
 - That a rule or a validator is called only once, and a blank field's validator not at all.
 - Which characters are blank.
 - Which record or list a skip is reported at.
-- How long anything takes. test/wide.sh times suggestions, and tests/parts.tests counts the checks of
+- How long anything takes. test/wide.sh times suggestions, and tests/rows/parts.tests counts the checks of
   nested parts.
 - Reading JSON, printing, and what a report costs.
 

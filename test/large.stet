@@ -1,6 +1,7 @@
-// Runs large input through a built program: many rows, a very wide record, a very long name and
-// thousands of choices.
+// Runs large input through a built program. It tries lists, forms, choices, keys, columns and
+// suggestions on very many rows, fields and failures, and on very long names.
 import validate { Value }
+import ./answers { confirm }
 
 type Problem = backward
 type Input = validate.Input<Problem>
@@ -19,6 +20,29 @@ fn span(input: Input) -> Int {
 
 fn spans(input: Input) -> List<Int> { input.list(span) }
 
+fn tags(input: Input) -> Map<Text, List<Text>> { input.dictionary(field => field.list(Input.text)) }
+
+fn record(start: Int, end: Int) -> Value {
+  :record(Map.of_pairs([("start", :int(start)), ("end", :int(end))]))
+}
+
+fn failures<T>(
+  value: Value,
+  validator: validate.Validator<T, Problem>,
+) -> List<validate.Failure<Problem>> {
+  _ = validate.run<T, Problem>(value, validator) catch report { return report.failures }
+  []
+}
+
+fn confirm_many_rows() {
+  good = Value.list(List.filled_by(row_count, row => record(row, row + 1)))
+  confirm(validate.run(good, spans).sum() == row_count, "good rows")
+
+  bad = failures(:list(List.filled_by(row_count, row => record(row, -1))), spans)
+  confirm(bad.size == row_count, "bad rows")
+  confirm(bad[row_count - 1].path_text() == "[{row_count - 1}].end", "the last row's path")
+}
+
 // Each row's rule needs the shipment's unit.
 fn shipment(input: Input) -> List<F64> {
   var form = input.record()
@@ -34,22 +58,22 @@ fn shipment(input: Input) -> List<F64> {
   form.finish().get(rows)
 }
 
-fn tags(input: Input) -> Map<Text, List<Text>> { input.dictionary(field => field.list(Input.text)) }
-
-fn record(start: Int, end: Int) -> Value {
-  :record(Map.of_pairs([("start", :int(start)), ("end", :int(end))]))
+fn confirm_field_further_out() {
+  rows = Value.list(List.filled(row_count, Value.record(Map.of_pairs([("mass", Value.int(5))]))))
+  mistyped = failures(:record(Map.of_pairs([("unit", :text("kg")), ("rows", rows)])), shipment)
+  confirm(mistyped.size == 1 and "{mistyped[0]}" == "unit: must be one of mg, g", "a bad unit")
 }
 
-fn failures<T>(
-  value: Value,
-  validator: validate.Validator<T, Problem>,
-) -> List<validate.Failure<Problem>> {
-  _ = validate.run<T, Problem>(value, validator) catch report { return report.failures }
-  []
+fn confirm_wide_record() {
+  wide = Value.record(Map.of_pairs(List.filled_by(field_count, n => ("f{n}", Value.null))))
+  confirm(failures(wide, span).size == field_count + 2, "a wide record")
 }
 
-fn confirm(holds: Bool, what: Str) {
-  if not holds { panic("wrong answer for {what}") }
+// As JSON, this is 1.5 MB. A copy of the name for each failure would come to 250 GB.
+fn confirm_long_name() {
+  items = Value.list(List.filled(row_count, Value.int(0)))
+  named = failures(:record(Map.of_pairs([("x".repeat(500_000), items)])), tags)
+  confirm(named.size == row_count and named.all(failure => "{failure}".size < 300), "a long name")
 }
 
 fn confirm_wrong_codes() {
@@ -151,25 +175,10 @@ fn confirm_suggestions() {
 }
 
 fn main() {
-  good = Value.list(List.filled_by(row_count, row => record(row, row + 1)))
-  confirm(validate.run(good, spans).sum() == row_count, "good rows")
-
-  bad = failures(:list(List.filled_by(row_count, row => record(row, -1))), spans)
-  confirm(bad.size == row_count, "bad rows")
-  confirm(bad[row_count - 1].path_text() == "[{row_count - 1}].end", "the last row's path")
-
-  rows = Value.list(List.filled(row_count, Value.record(Map.of_pairs([("mass", Value.int(5))]))))
-  mistyped = failures(:record(Map.of_pairs([("unit", :text("kg")), ("rows", rows)])), shipment)
-  confirm(mistyped.size == 1 and "{mistyped[0]}" == "unit: must be one of mg, g", "a bad unit")
-
-  wide = Value.record(Map.of_pairs(List.filled_by(field_count, n => ("f{n}", Value.null))))
-  confirm(failures(wide, span).size == field_count + 2, "a wide record")
-
-  // As JSON, this is 1.5 MB. A copy of the name for each failure would come to 250 GB.
-  items = Value.list(List.filled(row_count, Value.int(0)))
-  named = failures(:record(Map.of_pairs([("x".repeat(500_000), items)])), tags)
-  confirm(named.size == row_count and named.all(failure => "{failure}".size < 300), "a long name")
-
+  confirm_many_rows()
+  confirm_field_further_out()
+  confirm_wide_record()
+  confirm_long_name()
   confirm_wrong_codes()
   confirm_keys_and_totals()
   confirm_large_key()

@@ -1,10 +1,10 @@
 #!/bin/sh
-# Runs bench/wide.stet, whose time limits are for optimized code.
+# Runs tests/wide.stet, whose time limits are for optimized code.
 set -eu
 
 folder="tmp/wide_$$"
 mkdir -p "$folder"
 trap 'rm -rf "$folder"' EXIT
 
-stet build bench/wide.stet -o "$folder/wide"
+stet build tests/wide.stet -o "$folder/wide"
 "$folder/wide"

@@ -1,6 +1,8 @@
-// Times suggestions on wide records. test/wide.sh builds and runs it.
+// Tests that suggestions on wide records are right, and come in time. The limits are for optimized
+// code, so this isn't a script itself: test/wide.sh builds and runs it.
 import random
 import validate { Value }
+import ../test/answers { confirm }
 
 type Problem = unused
 type Input = validate.Input<Problem>
@@ -30,10 +32,6 @@ fn refuse_in_time(take rows: List<Value>, asked: [Text], what: Str) -> List<Fail
   }
 
   panic("no failure for {what}")
-}
-
-fn confirm(holds: Bool, what: Str) {
-  if not holds { panic("wrong answer for {what}") }
 }
 
 fn absorbances(stem: Str) -> List<Text> { List.filled_by(901, n => "{stem}_{200 + n}") }
