@@ -2,246 +2,12 @@
 // The model is written from SPEC.md and NOTES.md. It passes whole paths downward, where the package
 // builds them on the way back, and it shares only the data types.
 import random
-import validate { BlankText, Failure, Field, Input, Invalid, Reason, Row, Rows, Step, Value }
-import ./helpers { Outside, outside_field }
-
-type Problem = odd | unequal
-type Name = a | b | c
-type TagName = kind | version | a  // A form may ask for the last as a field too.
-
-type Shape =
-  | even
-  | anything
-  | optional(Shape)
-  | list(Shape)
-  | dictionary(Shape)
-  | either(Shape, Shape)
-  | both(Shape, Shape)
-  | record(checks: List<Check>, is_strict: Bool, blank_text: BlankText)
-  // A record with a field that chooses how it's checked.
-  | tagged(tag: Tag, if_zero: Shape, otherwise: Shape)
-  // A record of two fields. Everything inside the body may need the head.
-  | headed(head: Shape, body: Shape)
-  // A record whose value is a field further out, which it gets with no rule.
-  | borrowed(outer: u8)
-  | rows(Batch)
-
-// A list with keys and rules.
-data Batch { row: Shape, checks: List<ListCheck>, blank_text: BlankText }
-
-// This checks each field that it names as a `cell`, which needn't be how the row checks it.
-data ListCheck { kind: ListCheckKind, cell: Shape }
-
-type ListCheckKind =
-  | key(first: Name, second: Name?, at: Name?)
-  // Every row's field has to equal a field further out, or else the first row's.
-  | rule(column: Name, outer: u8?)
-
-// To keys and rules, this field is optional and the others are required.
-const optional_cell = Name.b
-
-type Check = member(Member) | rule(Rule)
-
-// A tag is passed on if it's checked by `tagged`, and not if it's checked by `tag`.
-data Tag { name: TagName, shape: Shape, is_passed_on: Bool = true }
-
-data Member { name: Name, shape: Shape, is_optional: Bool }
-
-// The first two fields have to be equal. The rule's value is the third, if there's one to zip with,
-// and otherwise the first. The numbers pick from the record's earlier checks, counting round. A
-// rule that reaches out picks its first from the fields further out.
-data Rule { first: u8, second: u8, third: u8?, reaches_out: Bool, at: Name? }
-
-type Need = own(Int) | outer(u8)
-
-// Returns what a check needs if it's written at this position. At the top, it can only reach out.
-fn Check.needs(self, position: Int) -> List<Need> {
-  :rule(rule) = self else return []
-  var numbers: List<u8> = [rule.first, rule.second], needs = List<Need>()
-  if rule.third is some(third) { numbers.push(third) }
-  for number in numbers {
-    is_outer = position == 0 or (rule.reaches_out and needs.is_empty())
-    needs.push(if is_outer { :outer(number) } else { :own(Int(number) % position) })
-  }
-
-  needs
-}
-
-// The order in which independent checks are made.
-type Order = written | backward | shuffled(seed: u64)
-
-const max_items = 2
-const max_rows = 3
-
-// Runs a shape through the package.
-fn validated(input: Input<Problem>, shape: Shape, outer: [Field<Value?>], order: Order) -> Value
-    fails Invalid<Problem> | Problem {
-  match shape {
-    :even => if input.int() % 2 == 0 { input.value } else { fail Problem.odd }
-    :anything => input.value
-    :optional(inner) => input.optional(part => validated(part, inner, outer, order)) else :null
-    :list(inner) => :list(input.list(part => validated(part, inner, outer, order), max: max_items))
-    :dictionary(inner) =>
-      :record(input.dictionary(part => validated(part, inner, outer, order), max: max_items))
-    :either(first, second) => input.either(
-      same => validated(same, first, outer, order),
-      same => validated(same, second, outer, order),
-    )
-    :both(first, second) => {
-      turns = in_turn([[], []], order)
-      sides = turns.map(turn => if turn == 0 { copy first } else { copy second })
-      (a, b) = input.both(
-        same => validated(same, sides[0], outer, order),
-        same => validated(same, sides[1], outer, order),
-      )
-      :list(if turns[0] == 0 { [a, b] } else { [b, a] })
-    }
-    :record(checks, is_strict, blank_text) =>
-      validated_record(input, checks, is_strict, blank_text, outer, order)
-    :tagged(tag, if_zero, otherwise) if tag.is_passed_on => {
-      tagged = input.tagged(tag.name.name, part => validated(part, tag.shape, outer, order))
-      chosen = if tagged.tag == :int(0) { if_zero } else { otherwise }
-      :list([tagged.tag, validated(tagged.input(), chosen, outer, order)])
-    }
-    :tagged(tag, if_zero, otherwise) => {
-      kind = input.tag(tag.name.name, part => validated(part, tag.shape, outer, order))
-      chosen = if kind == :int(0) { if_zero } else { otherwise }
-      :list([kind, validated(input, chosen, outer, order)])
-    }
-    :headed(head_shape, body_shape) => {
-      var form = input.record()
-      head = form.field("head", part => some(validated(part, head_shape, outer, order)))
-      body = form.field("body", part => validated(part, body_shape, [head] + outer, order))
-      form.finish().get(body)
-    }
-    :borrowed(number) => input.record().finish().get(picked(outer, number)) else :null
-    :rows(batch) => :list(validated_rows(input, batch, outer, order).finish())
-  }
-}
-
-fn validated_rows(
-  input: Input<Problem>,
-  batch: Batch,
-  outer: [Field<Value?>],
-  order: Order,
-) -> Rows<Value, Problem> fails Invalid<Problem> {
-  var rows = input.rows(
-    part => validated(part, batch.row, outer, order),
-    max: max_rows,
-    blank_text: batch.blank_text,
-  )
-  for position in in_turn(List.filled(batch.checks.size, List<Need>()), order) {
-    cell = batch.checks[position].cell
-    match batch.checks[position].kind {
-      :key(first, second, at) => rows.key(at: at?.name, row => {
-        a = validated_cell(edit row, first, cell, outer, order)
-        a.zip(
-          if second is some(name) { validated_cell(edit row, name, cell, outer, order) } else { a }
-        )
-      })
-      :rule(name, further_out) => {
-        column = rows.column(row => validated_cell(edit row, name, cell, outer, order))
-        if further_out is some(number) {
-          rows.rule_with(column, picked(outer, number), (cells, wanted) => {
-            if not all_equal(cells, wanted.map(spelling)) { fail Problem.unequal }
-          })
-        } else {
-          rows.rule(column, cells => {
-            if not all_equal(cells, cells.first() else none) { fail Problem.odd }
-          })
-        }
-      }
-    }
-  }
-
-  rows
-}
-
-fn validated_cell(
-  edit row: Row<Problem>,
-  name: Name,
-  shape: Shape,
-  outer: [Field<Value?>],
-  order: Order,
-) -> Field<Text?> {
-  if name == optional_cell {
-    row.optional(name.name, part => spelling(validated(part, shape, outer, order)))
-  } else {
-    row.field(name.name, part => some(spelling(validated(part, shape, outer, order))))
-  }
-}
-
-// A Value can't be a key, since it may hold a float or a Map.
-fn spelling(value: Value) -> Text { "{value}" }
-
-fn all_equal(cells: [Text?], wanted: Text?) -> Bool { cells.all(cell => cell == wanted) }
-
-fn validated_record(
-  input: Input<Problem>,
-  checks: [Check],
-  is_strict: Bool,
-  blank_text: BlankText,
-  outer: [Field<Value?>],
-  order: Order,
-) -> Value fails Invalid<Problem> | Problem {
-  needs = List.filled_by(checks.size, position => checks[position].needs(position))
-  var form = input.record(if is_strict { :refuse } else { :ignore }, blank_text)
-  var fields = Map<Int, Field<Value?>>()
-  for position in in_turn(needs, order) {
-    needed = needs[position].map(need => match need {
-      :own(earlier) => copy fields[earlier]
-      :outer(number) => picked(outer, number)
-    })
-
-    fields[position] = match checks[position] {
-      :member(Member { name, shape, is_optional: true }) =>
-        form.optional(name.name, part => validated(part, shape, outer, order))
-      :member(Member { name, shape, is_optional: false }) =>
-        form.field(name.name, part => some(validated(part, shape, outer, order)))
-      :rule(rule) if needed.size == 2 =>
-        form.rule(needed[0], needed[1], at: rule.at?.name, (a, b) => if_equal(a, b, a))
-      :rule(rule) => form.rule(
-        needed[0].zip(needed[2]),
-        needed[1],
-        at: rule.at?.name,
-        ((a, c), b) => if_equal(a, b, c),
-      )
-    }
-  }
-
-  passed = form.finish()
-  :list(List.filled_by(checks.size, position => passed.get(fields[position]) else :null))
-}
-
-fn if_equal(a: Value?, b: Value?, made: Value?) -> Value? {
-  if a != b { fail Problem.unequal }
-  made
-}
-
-// Returns the positions of some checks in an order in which each comes after those that it needs.
-fn in_turn(needs: [List<Need>], order: Order) -> List<Int> {
-  var turns = List<Int>(), rng = random.new(if order is :shuffled(seed) { seed } else { 0 })
-  for _ in needs {
-    ready = List.filled_by(needs.size, position => position).filter(position => {
-      not turns.has(position)
-        and needs[position].all(need => need is not :own(earlier) or turns.has(earlier))
-    })
-
-    turns.push(match order {
-      :written => ready[0]
-      :backward => ready[ready.size - 1]
-      :shuffled(_) => ready[rng.below(ready.size)]
-    })
-  }
-
-  turns
-}
-
-fn picked<T: Copy>(items: [T], number: u8) -> T { items[Int(number) % items.size] }
-
-// A failure as the model sees it. What the alternatives found is kept beside a :no_match, and not
-// in it, since only the package can make a report of several failures.
-data Finding { path: List<Step>, reason: Reason<Problem>, alternatives: List<List<Finding>> = [] }
+import validate { BlankText, Reason, Step, Value }
+import ../helpers { Outside }
+import ./real { Order, findings, outcome, outer_fields, validated_rows }
+import ./shapes { Batch, Check, Finding, ListCheck, ListCheckKind, Member, Name, Problem, Rule }
+import ./shapes { Shape, Tag, TagName, all_equal, max_items, max_rows, optional_cell, picked }
+import ./shapes { spelling }
 
 // What the model has come across so far.
 data Found {
@@ -543,13 +309,6 @@ fn spread_out(found: [Finding], start: [Step] = []) -> List<Finding> {
   all
 }
 
-fn ListCheck.names(self) -> List<Name> {
-  match @kind {
-    :key(first, some(second), _) => [first, second]
-    :key(name, none, _) | :rule(name, _) => [name]
-  }
-}
-
 fn model_rule(needed: [Known], at: Name?, path: [Step], edit found: Found) -> Known {
   if needed.any(field => field.outcome is none) {
     skip(needed, path, edit found)
@@ -643,38 +402,8 @@ fn input_for(shape: Shape, edit rng: random.Rng) -> Value {
   }
 }
 
-fn outer_fields(outside: Outside) -> List<Field<Value?>> {
-  [outside_field(outside, some(Value.int(0)))]
-}
-
 fn known_from(outside: Outside) -> Known {
   Known { outcome: if outside == :passed { some(some(:int(0))) } else { none }, is_outside: true }
-}
-
-fn outcome(value: Value, shape: Shape, outside: Outside, order: Order) -> (Value?, List<Finding>) {
-  outer = outer_fields(outside)
-  made = validate.run<Value, Problem>(
-    value,
-    input => validated(input, shape, outer, order),
-  ) catch report {
-    return (none, findings(report))
-  }
-
-  (made, [])
-}
-
-fn findings(report: Invalid<Problem>) -> List<Finding> {
-  report.failures.map(Failure { path: steps, reason } => {
-    path = steps.map(step => copy step.value)
-    match reason {
-      :no_match(reports) => Finding {
-        path,
-        reason: :no_match([]),
-        alternatives: reports.map(findings),
-      }
-      else => Finding { path, reason }
-    }
-  })
 }
 
 // Returns the same text for findings that differ only in their order. Alternatives keep theirs.
