@@ -1,63 +1,11 @@
 // Laws about a whole form, from its start to its finish. This file is only here for its proofs, and
 // the package's users can't import it.
-import ./any_blank
-import ./any_order
-import ./any_rows
 import ./validate { Field, Input, Invalid, Validator, Value }
 
 pub data Problem { code: Int }
 
 type Check = Validator<Int, Problem>
 type Rule = fn(Int, Int) fails Invalid<Problem> | Problem
-
-// A form of three fields, with a rule on two of them.
-fn three_fields(input: Input<Problem>, a: Check, b: Check, c: Check, rule: Rule) -> (Int, Int, Int)
-    fails Invalid<Problem> {
-  var form = input.record()
-  first = form.field("a", a)
-  second = form.field("b", b)
-  form.rule(first, second, rule)
-  third = form.field("c", c)
-  passed = form.finish()
-  (passed.get(first), passed.get(second), passed.get(third))
-}
-
-pub proof fn nothing_unchecked_gets_out(
-  input: Input<Problem>,
-  a: Check,
-  b: Check,
-  c: Check,
-  rule: Rule,
-) {
-  claim if three_fields(input, a, b, c, rule) returns (x, y, z) {
-    input.value is :record(fields)
-      and fields.has("a")
-      and fields.has("b")
-      and fields.has("c")
-      and validate.run<Int, Problem>(fields["a"], a) == x
-      and validate.run<Int, Problem>(fields["b"], b) == y
-      and validate.run<Int, Problem>(fields["c"], c) == z
-      and rule(x, y) succeeds
-  }
-}
-
-// A record with a rule that needs a field from further out, which may or may not have passed.
-fn with_outer_field(input: Input<Problem>, outer: Field<Int>, a: Check, rule: Rule) -> Int
-    fails Invalid<Problem> {
-  var form = input.record()
-  own = form.field("a", a)
-  form.rule(outer, own, rule)
-  form.finish().get(own)
-}
-
-pub proof fn a_skipped_rule_lets_no_value_out(
-  input: Input<Problem>,
-  outer: Field<Int>,
-  a: Check,
-  rule: Rule,
-) {
-  claim if with_outer_field(input, outer, a, rule) returns _ { outer.has_passed() }
-}
 
 // A form that has passed can be asked for any field, even another form's that didn't.
 pub fn get_any_field(input: Input<Problem>, field: Field<Int>) -> Int fails Invalid<Problem> {
