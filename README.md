@@ -497,8 +497,8 @@ A list with keys and rules, one call at a time:
   check, has an id, and has no earlier row's id. A blank that its row says `is required` isn't an id.
 
 No call on an input, a form, a list of rows or a field panics, unless the code that you give it does
-([proved.stet](proved.stet)). That's proved of each call for any inner validators, and of a whole
-`run` for one nested validator, a batch whose rows need a field further out.
+([any_call.stet](any_call.stet)). That's proved of each call for any inner validators, and of a whole
+`run` for one nested validator, a shipment whose rows need a field further out.
 
 **Where the proofs stop.** Each call is proved for sample types: those that these files and the demos
 give it, or else Int. The proofs don't cover a validator that edits what it captures, uses a port or

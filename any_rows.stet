@@ -1,11 +1,10 @@
-// Laws about a whole list of rows, from its start to its finish. This file is only here for its
-// proofs, and the package's users can't import it.
-import ./validate { Field, Input, Invalid, Rows, Sifted, Validator, Value }
+// The law about a whole import of rows, from its start to its finish. This file is only here for
+// its proofs, and the package's users can't import it.
+import ./validate { Input, Invalid, Rows, Sifted, Validator, Value }
 
 pub data Problem { code: Int }
 
 type Check = Validator<Int, Problem>
-type Test = fn(List<Int>, Int) fails Invalid<Problem> | Problem
 
 // One call is given this twice, which it can't be if it may edit what it captures.
 type IdCheck = readonly fn(Input<Problem>) -> Int fails Invalid<Problem> | Problem
@@ -95,78 +94,4 @@ spec fn id_of(row: Value, check_row: Check, check_id: IdCheck) -> Int? {
   }
 
   if validate.run<Int, Problem>(cell, check_id) returns id { id } else { none }
-}
-
-// Every call on a list of rows. A rule may be given any field at all.
-pub type Call = key(Text, Text, at: Text?) | rule(Text) | rule_with(Text, Field<Int>)
-
-fn make_calls(
-  input: Input<Problem>,
-  min: Int,
-  max: Int,
-  blank_text: validate.BlankText,
-  calls: [Call],
-  check: Check,
-  test: Test,
-) -> Rows<Int, Problem> fails Invalid<Problem> {
-  var rows = input.rows(check, min, max, blank_text)
-  for call in calls {
-    match call {
-      :key(first, second, at) =>
-        rows.key(row => row.field(first, check).zip(row.optional(second, check)), at)
-      :rule(name) => {
-        column = rows.column(row => row.field(name, check))
-        rows.rule(column, cells => test(cells, 0))
-      }
-      :rule_with(name, other) => {
-        column = rows.column(row => row.field(name, check))
-        rows.rule_with(column, other, test)
-      }
-    }
-  }
-
-  rows
-}
-
-pub fn validate_both_ways(
-  value: Value,
-  min: Int,
-  max: Int,
-  blank_text: validate.BlankText,
-  calls: [Call],
-  check: Check,
-  test: Test,
-) {
-  claim never panics
-
-  _ = validate.run<List<Int>, Problem>(
-    value,
-    input => make_calls(input, min, max, blank_text, calls, check, test).finish(),
-  ) catch _ {}
-  _ = validate.keep_good_rows<Int, Problem>(
-    value,
-    input => make_calls(input, min, max, blank_text, calls, check, test),
-  ) catch _ {}
-}
-
-// A list whose rows may share any field at all with its column.
-pub fn validate_with_column(
-  input: Input<Problem>,
-  check_row: Check,
-  check_cell: Check,
-  field: Field<Int>?,
-  name: Text,
-  test: Test,
-) -> List<Int> fails Invalid<Problem> {
-  claim never panics
-
-  var (rows, column) = input.rows_with_column<Int, Int>(
-    (row, edit shared) => {
-      shared = field
-      check_row(row)
-    },
-    row => row.field(name, check_cell),
-  )
-  rows.rule(column, cells => test(cells, 0))
-  rows.finish()
 }
