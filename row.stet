@@ -1,8 +1,7 @@
 // How a key or a column names the fields of a row, and checks them again.
 part of validate
 
-// A row that its validator has already checked. If it passed and isn't a record, it has no
-// fields.
+// A row that its validator has already checked. If it passed and isn't a record, it has no fields.
 pub unique type Row<E: Owned> {
   fields: read Map<Text, Value>,
   blank_text: BlankText,
@@ -101,13 +100,13 @@ spec fn Row.has_reported<E: Owned, T>(
   validator: Validator<T, E>,
   before: Row<E>,
 ) -> Bool {
-  blank_text = if before.leaves_out_blank(name, is_optional: false) {
-    BlankText.leave_out
+  path: Steps = [Frozen.of(:field(name))]
+  failures: Account<E> = if before.lacks(name, is_optional: false) {
+    [(path, :missing)]
   } else {
-    :keep
+    failures_at<T, E>(path, @fields[name], validator)
   }
 
-  failures = field_failures<T, E>(@fields, name, blank_text, validator)
   identical(self, Row { ..before, found: @found })
     and before.failures.has_collected(name, failures, before.found, @found)
 }

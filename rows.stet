@@ -32,8 +32,16 @@ pub fn Input.rows<E: Owned, T>(
   claim succeeds == (@value is :list(_))
   claim if fails report { report.says_only(:expected(:list)) }
   claim if succeeds and @value is :list(values) {
-    result.is_new(values, min, max, blank_text)
-      and every i, value in values { identical(result.rows[i], check_row<T, E>(value, row)) }
+    result.is_new(values, min, max, blank_text) and every i, checked in result.rows {
+      checked.repeats.is_empty()
+        and checked.failures.validator_count == checked.failures.all.size
+        and if run<T, E>(values[i], row) fails report {
+          checked.value is none and identical(checked.failures.all, report.failures)
+        } else {
+          checked.failures.all.is_empty()
+            and identical(checked.value, some(run<T, E>(values[i], row)))
+        }
+    }
   }
 
   :list(values) = @value else fail Invalid<E>.new(:expected(:list))
@@ -54,13 +62,6 @@ fn start_rows<T, E: Owned>(
 }
 
 fn check_row<T, E: Owned>(value: Value, validator: Validator<T, E>) -> CheckedRow<T, E> {
-  claim result.repeats.is_empty() and result.failures.validator_count == result.failures.all.size
-  claim if run<T, E>(value, validator) fails report {
-    identical(result.failures.all, report.failures)
-  } else {
-    result.failures.all.is_empty() and identical(result.value, some(run<T, E>(value, validator)))
-  }
-
   made = run<T, E>(value, validator) catch report {
     failures = RowFailures<E> { validator_count: report.failures.size, all: report.failures }
     return CheckedRow { value: none, failures }
