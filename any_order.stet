@@ -92,7 +92,6 @@ proof fn same_suggestion(
 
   claim near.suggestion(field, a) == near.suggestion(field, b)
 
-  permutation_has_same_items(one, other)
   prove every name: Text { a.has(name) == b.has(name) } by {
     // Each list has just the names that are wanted, and those don't depend on the order.
     any_form.lacks_what_is_wanted(name, given, blank_text, checks, one)

@@ -59,7 +59,6 @@ pub fn Finder.nearest(self, name: Str) -> Text? {
     invariant every other in 0..at { spelling(@candidates[other]) != spelling(name) }
 
     proof starts_whole(name)
-    proof starts_whole(@candidates[at])
     if is_same(@candidates[at].chars, name.chars) {
       prove are_near(name, @candidates[at])
       return @candidates[at]

@@ -31,10 +31,6 @@ pub fn Rows.key<T, E: Owned, K: Key + Copy + Owned>(
   var first_rows = Map<K, Size>()
   for index in 0..@rows.size {
     invariant every i in 0..index {
-      pick_from<T, K, E>(@values[i], @blank_text, before.rows[i], picker) returns _
-    }
-
-    invariant every i in 0..index {
       if before.keys<K>(picker)[i] is some(seen) { first_rows.has(seen) }
     }
 
